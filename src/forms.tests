@@ -1,0 +1,15 @@
+test "a size can be written in the usual ways" {
+  text = each("640x480", "640 X 480", " 640 480 ", "640×480", "640:480", "640, 480")
+  expect read_dimensions(text) == Dimensions { width: 640, height: 480 }
+}
+
+test "anything but two lengths is refused" {
+  text = each("", "640", "640x", "0x480", "-640x480", "1.91:1", "1x2x3", "6,000x4,000", "a x b")
+  expect read_dimensions(text) is none
+}
+
+test "the longest side is a billion pixels" {
+  expect read_dimensions("1000000000x1") is not none
+  expect read_dimensions("1000000001x1") is none
+  expect read_dimensions("1x99999999999999999999") is none
+}
