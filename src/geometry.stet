@@ -1,4 +1,5 @@
 // Sizes and rectangles in whole pixels. (0, 0) is the photograph's top left corner.
+part proofs/geometry
 
 // Far larger than any photograph, and small enough that the product of two lengths fits in an Int.
 pub const max_length = 1_000_000_000
@@ -22,3 +23,61 @@ pub fn Rect.right(self) -> Int { @x + @width }
 
 // The first row below the rectangle.
 pub fn Rect.bottom(self) -> Int { @y + @height }
+
+pub spec fn Rect.has_pixel(self, x: Int, y: Int) -> Bool {
+  @x <= x < @x + @width and @y <= y < @y + @height
+}
+
+pub fn Rect.contains(self, inner: Rect) -> Bool {
+  claim result == every x: Int, y: Int {
+    if inner.has_pixel(x, y) { @has_pixel(x, y) }
+  }
+
+  prove inner.has_pixel(inner.x, inner.y) and inner.has_pixel(inner.right() - 1, inner.bottom() - 1)
+
+  @x <= inner.x and inner.right() <= @right() and @y <= inner.y and inner.bottom() <= @bottom()
+}
+
+// Rectangles that only touch don't overlap.
+pub fn Rect.overlaps(self, other: Rect) -> Bool {
+  claim result == any x: Int, y: Int { @has_pixel(x, y) and other.has_pixel(x, y) }
+
+  spec first_x = max(@x, other.x)
+  spec first_y = max(@y, other.y)
+  prove if @x < other.right()
+      and other.x < @right()
+      and @y < other.bottom()
+      and other.y < @bottom() {
+    @has_pixel(first_x, first_y) and other.has_pixel(first_x, first_y)
+  }
+
+  @x < other.right() and other.x < @right() and @y < other.bottom() and other.y < @bottom()
+}
+
+// Proportions as the editor asked for them, such as 16:9 or 1200:630.
+pub data Ratio { width: Length, height: Length }
+
+pub Ratio is Shown {
+  fn text(self) -> Text { "{@width}:{@height}" }
+}
+
+pub fn Ratio.matches(self, rect: Rect) -> Bool { rect.width * @height == rect.height * @width }
+
+// The smallest size with these proportions. Every other one is a whole multiple of it.
+pub fn Ratio.unit(self) -> Dimensions {
+  claim result.width * @height == result.height * @width
+  claim every rect: Rect {
+    if @matches(rect) {
+      is_multiple(rect.width, rect.height, result.width, result.height)
+    }
+  } by {
+    is_multiple_of_unit(self, rect)
+  }
+
+  divisor = @width.gcd(@height)
+  Dimensions { width: @width / divisor, height: @height / divisor }
+}
+
+pub spec fn is_multiple(width: Int, height: Int, unit_width: Int, unit_height: Int) -> Bool {
+  unit_width > 0 and width % unit_width == 0 and height == width / unit_width * unit_height
+}
