@@ -1,0 +1,61 @@
+// Small photographs for generated tests, and a slow model that tries every rectangle, pixel by
+// pixel. It's written from the rules in NOTES.md, and calls none of the program's code.
+import random { Rng }
+import ./boxes { Mark, MarkedBox }
+import ./geometry { Dimensions, Rect }
+import ./headline { Share }
+
+pub fn rect(x: Int, y: Int, width: Int, height: Int) -> Rect { Rect { x, y, width, height } }
+
+pub fn box(mark: Mark, x: Int, y: Int, width: Int, height: Int) -> MarkedBox {
+  MarkedBox { name: "{mark.name} at {x},{y}", mark, area: rect(x, y, width, height) }
+}
+
+// Generated numbers lean toward the ends of their ranges, so these draw evenly from a seed instead.
+pub fn any_photo(edit rng: Rng) -> Dimensions {
+  Dimensions { width: 1 + rng.below(12), height: 1 + rng.below(9) }
+}
+
+pub fn any_share(edit rng: Rng) -> Share {
+  Share { width: 1 + rng.below(100), height: 1 + rng.below(100) }
+}
+
+pub fn any_boxes(edit rng: Rng, photo: Dimensions) -> List<MarkedBox> {
+  List.filled_by(rng.below(7), _ => {
+    (x, y) = (rng.below(photo.width), rng.below(photo.height))
+    (width, height) =
+      (1 + rng.below(min(photo.width - x, 4)), 1 + rng.below(min(photo.height - y, 4)))
+    box([Mark.keep, :leave_out, :whole, :whole][rng.below(4)], x, y, width, height)
+  })
+}
+
+// How many of the area's pixels are in the window.
+pub fn pixels_shown(area: Rect, window: Rect) -> Int {
+  var count = 0
+  for x in area.x..area.x + area.width {
+    for y in area.y..area.y + area.height {
+      if window.x <= x < window.x + window.width and window.y <= y < window.y + window.height {
+        count += 1
+      }
+    }
+  }
+
+  count
+}
+
+pub fn placements(window: Rect, width: Int, height: Int) -> List<Rect> {
+  var found = List<Rect>()
+  for x in window.x..=window.x + window.width - width {
+    for y in window.y..=window.y + window.height - height { found.push(rect(x, y, width, height)) }
+  }
+
+  found
+}
+
+pub fn quiet_spots(crop: Rect, share: Share, all: [MarkedBox]) -> List<Rect> {
+  placements(
+    crop,
+    (crop.width * share.width).ceil_div(100),
+    (crop.height * share.height).ceil_div(100),
+  ).filter(spot => all.all(each => pixels_shown(each.area, spot) == 0))
+}
