@@ -54,6 +54,12 @@ pub fn Rect.overlaps(self, other: Rect) -> Bool {
   @x < other.right() and other.x < @right() and @y < other.bottom() and other.y < @bottom()
 }
 
+// The smallest rectangle that contains both.
+pub fn Rect.joined_with(self, other: Rect) -> Rect {
+  (x, y) = (min(@x, other.x), min(@y, other.y))
+  Rect { x, y, width: max(@right(), other.right()) - x, height: max(@bottom(), other.bottom()) - y }
+}
+
 // Proportions as the editor asked for them, such as 16:9 or 1200:630.
 pub data Ratio { width: Length, height: Length }
 
@@ -62,6 +68,24 @@ pub Ratio is Shown {
 }
 
 pub fn Ratio.matches(self, rect: Rect) -> Bool { rect.width * @height == rect.height * @width }
+
+// The largest size with these proportions that's within both limits, if there is one.
+pub fn Ratio.largest_within(self, max_width: Int, max_height: Int) -> Dimensions? {
+  claim if result is some(size) {
+    @matches(size.bounds()) and size.width <= max_width and size.height <= max_height
+  }
+
+  claim every rect: Rect {
+    if @matches(rect) and rect.width <= max_width and rect.height <= max_height {
+      result is some(size) and size.width >= rect.width and size.height >= rect.height
+    }
+  }
+
+  unit = @unit()
+  scale = min(max_width / unit.width, max_height / unit.height)
+  if scale < 1 { return none }
+  Dimensions { width: scale * unit.width, height: scale * unit.height }
+}
 
 // The smallest size with these proportions. Every other one is a whole multiple of it.
 pub fn Ratio.unit(self) -> Dimensions {

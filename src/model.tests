@@ -2,7 +2,7 @@
 // pixel. It's written from the rules in NOTES.md, and calls none of the program's code.
 import random { Rng }
 import ./boxes { Mark, MarkedBox }
-import ./geometry { Dimensions, Rect }
+import ./geometry { Dimensions, Ratio, Rect }
 import ./headline { Share }
 
 pub fn rect(x: Int, y: Int, width: Int, height: Int) -> Rect { Rect { x, y, width, height } }
@@ -14,6 +14,10 @@ pub fn box(mark: Mark, x: Int, y: Int, width: Int, height: Int) -> MarkedBox {
 // Generated numbers lean toward the ends of their ranges, so these draw evenly from a seed instead.
 pub fn any_photo(edit rng: Rng) -> Dimensions {
   Dimensions { width: 1 + rng.below(12), height: 1 + rng.below(9) }
+}
+
+pub fn any_ratio(edit rng: Rng) -> Ratio {
+  Ratio { width: 1 + rng.below(4), height: 1 + rng.below(4) }
 }
 
 pub fn any_share(edit rng: Rng) -> Share {
@@ -58,4 +62,23 @@ pub fn quiet_spots(crop: Rect, share: Share, all: [MarkedBox]) -> List<Rect> {
     (crop.width * share.width).ceil_div(100),
     (crop.height * share.height).ceil_div(100),
   ).filter(spot => all.all(each => pixels_shown(each.area, spot) == 0))
+}
+
+pub fn honors(crop: Rect, marked: MarkedBox) -> Bool {
+  shown = pixels_shown(marked.area, crop)
+  (shown == 0 and marked.mark != :keep)
+    or (shown == marked.area.width * marked.area.height and marked.mark != :leave_out)
+}
+
+pub fn working_crops(photo: Dimensions, ratio: Ratio, all: [MarkedBox]) -> List<Rect> {
+  var found = List<Rect>()
+  for width in 1..=photo.width {
+    for height in 1..=photo.height {
+      if width * ratio.height == height * ratio.width {
+        found.append(placements(rect(0, 0, photo.width, photo.height), width, height))
+      }
+    }
+  }
+
+  found.filter(crop => all.all(each => honors(crop, each)))
 }
