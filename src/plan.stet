@@ -1,0 +1,155 @@
+// A photograph's size, its boxes and its shapes, with the outcome for each shape. A plan never
+// changes. An edit makes a new one through `Plan.new`, so an outcome can't be out of date.
+import ./boxes { MarkedBox }
+import ./geometry { Dimensions, Ratio }
+import ./headline { Share }
+import ./shapes { Outcome, Shape }
+
+pub type Plan {
+  pub readonly photo: Dimensions,
+  pub readonly boxes: List<MarkedBox>,
+  pub readonly shapes: List<Shape>,
+  pub readonly outcomes: List<Outcome>,
+}
+  claim @outcomes.size == @shapes.size
+  claim every at in 0..@shapes.size { @shapes[at].is_served_by(@outcomes[at], @photo, @boxes) }
+  claim every box in @boxes { @photo.bounds().contains(box.area) }
+  claim every shape in @shapes {
+    if shape.pin is some(crop) { @photo.bounds().contains(crop) and shape.ratio.matches(crop) }
+  }
+
+// Why some parts don't make a plan. Each case has the name of the box or the shape.
+pub type Misfit =
+  | blank_name
+  | name_taken(Text)
+  | box_outside(Text)
+  | pin_outside(Text)
+  | pin_out_of_proportion(Text)
+
+pub fn Misfit.message(self) -> Text {
+  match self {
+    :blank_name => "A name can't be blank."
+    :name_taken(name) => "The name {name} is already taken."
+    :box_outside(name) => "The box {name} doesn't fit inside the photograph."
+    :pin_outside(name) => "The crop pinned for {name} doesn't fit inside the photograph."
+    :pin_out_of_proportion(name) => "The crop pinned for {name} has the wrong proportions."
+  }
+}
+
+pub fn Plan.new(photo: Dimensions, take boxes: List<MarkedBox>, take shapes: List<Shape>) -> Plan {
+  claim if succeeds {
+    result.photo == photo and result.boxes == old boxes and result.shapes == old shapes
+  }
+
+  check_names(boxes.map(box => box.name))
+  check_names(shapes.map(shape => shape.name))
+  for box in boxes {
+    if not photo.bounds().contains(box.area) { fail Misfit.box_outside(box.name) }
+  }
+
+  for shape in shapes {
+    crop = shape.pin else continue
+    if not photo.bounds().contains(crop) { fail Misfit.pin_outside(shape.name) }
+    if not shape.ratio.matches(crop) { fail Misfit.pin_out_of_proportion(shape.name) }
+  }
+
+  outcomes = shapes.map(shape => shape.outcome(photo, boxes))
+  Plan { photo, boxes, shapes, outcomes }
+}
+
+// Messages and the saved file refer to boxes and shapes by name.
+fn check_names(names: [Text]) {
+  var seen = Set<Text>()
+  for name in names {
+    if name.is_blank() { fail Misfit.blank_name }
+    if not seen.add(name) { fail Misfit.name_taken(name) }
+  }
+}
+
+// A plan with no boxes yet, for the three shapes that most pages need.
+pub fn Plan.starter(photo: Dimensions) -> Plan {
+  Plan.new(
+    photo,
+    [],
+    [
+      Shape {
+        name: "Wide banner",
+        ratio: Ratio { width: 3, height: 1 },
+        headline: Share { width: 35, height: 30 },
+      },
+      Shape {
+        name: "Square tile",
+        ratio: Ratio { width: 1, height: 1 },
+        headline: Share { width: 60, height: 15 },
+      },
+      Shape {
+        name: "Phone header",
+        ratio: Ratio { width: 9, height: 16 },
+        headline: Share { width: 80, height: 12 },
+      },
+    ],
+  ) catch misfit {
+    panic("{misfit.message()}")
+  }
+}
+
+pub fn Plan.with_photo(self, photo: Dimensions) -> Plan {
+  claim if succeeds { result.shapes == @shapes }
+
+  Plan.new(photo, @boxes, @shapes)
+}
+
+// Replaces a box, or adds one if `at` is the number of boxes.
+pub fn Plan.with_box(self, at: Size, box: MarkedBox) -> Plan {
+  claim if succeeds { result.shapes == @shapes }
+
+  Plan.new(@photo, replaced(@boxes, at, box), @shapes)
+}
+
+pub fn Plan.without_box(self, at: Size) -> Plan {
+  claim if succeeds { result.shapes == @shapes }
+
+  Plan.new(@photo, @boxes[..at] + @boxes[at + 1..], @shapes)
+}
+
+// Replaces a shape, or adds one if `at` is the number of shapes.
+pub fn Plan.with_shape(self, at: Size, shape: Shape) -> Plan {
+  claim if succeeds {
+    result.shapes[at] == shape
+      and every other in 0..@shapes.size { other == at or result.shapes[other] == @shapes[other] }
+  }
+
+  Plan.new(@photo, @boxes, replaced(@shapes, at, shape))
+}
+
+pub fn Plan.without_shape(self, at: Size) -> Plan {
+  Plan.new(@photo, @boxes, @shapes[..at] + @shapes[at + 1..])
+}
+
+fn replaced<T: Copy>(items: [T], at: Size, take item: T) -> List<T> {
+  var changed = copy items
+  if at == items.size { changed.push(item) } else { changed[at] = item }
+  changed
+}
+
+// The first two rules in NOTES.md, in pixels, for every crop that any plan has.
+pub proof fn no_crop_does_harm(plan: Plan, at: Size) {
+  require at < plan.shapes.size
+
+  claim if plan.outcomes[at].framing() is some(framing) {
+    framing.crop.x + framing.crop.width <= plan.photo.width
+      and framing.crop.y + framing.crop.height <= plan.photo.height
+      and framing.crop.width * plan.shapes[at].ratio.height
+        == framing.crop.height * plan.shapes[at].ratio.width
+  }
+
+  claim if plan.outcomes[at] is :suggested(framing) {
+    every box in plan.boxes {
+      every x: Int, y: Int, other_x: Int, other_y: Int {
+        if box.area.has_pixel(x, y) and box.area.has_pixel(other_x, other_y) {
+          framing.crop.has_pixel(x, y) == framing.crop.has_pixel(other_x, other_y)
+        }
+      }
+    }
+  }
+}
