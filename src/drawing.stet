@@ -1,11 +1,13 @@
 // Draws the photograph's stand-in in character cells.
 import extra/tui { Frame, Style }
 import ./geometry { Dimensions, Rect }
+import ./shapes { Framing }
 
 // A terminal's cell is about twice as tall as it is wide.
 const cell_height = 2
 
 const faint = Style { dim: true }
+const headline_style = Style { color: :cyan }
 
 // A block of cells. `right` and `bottom` are the first column and row past it.
 data Cells { left: Int, top: Int, right: Int, bottom: Int }
@@ -37,10 +39,59 @@ fn Viewport.fitting(shown: Rect, room: Cells) -> Viewport? {
 
 fn nearest(numerator: Int, denominator: Int) -> Int { (numerator + denominator / 2) / denominator }
 
-pub fn draw_photo(edit frame: Frame, photo: Dimensions) {
+// Each edge goes to the nearest line between cells, but even the smallest rectangle gets one cell.
+// The rectangle has to be inside what's shown.
+fn Viewport.cells_of(self, rect: Rect) -> Cells {
+  (left, right) = scaled(rect.x - @shown.x, rect.width, @shown.width, @cells.columns())
+  (top, bottom) = scaled(rect.y - @shown.y, rect.height, @shown.height, @cells.rows())
+  Cells {
+    left: @cells.left + left,
+    top: @cells.top + top,
+    right: @cells.left + right,
+    bottom: @cells.top + bottom,
+  }
+}
+
+fn scaled(start: Int, length: Int, pixels: Int, cells: Int) -> (Int, Int) {
+  first = min(nearest(start * cells, pixels), cells - 1)
+  (first, max(nearest((start + length) * cells, pixels), first + 1))
+}
+
+// Draws the whole stand-in, with what the crop leaves out shaded.
+pub fn draw_photo(edit frame: Frame, photo: Dimensions, framing: Framing?) {
   viewport = Viewport.fitting(photo.bounds(), all_cells(frame).grown(-1)) else return
   outline(edit frame, viewport.cells.grown(1), faint)
   frame.put(viewport.cells.left, viewport.cells.top - 1, " {photo} ", Style {})
+
+  fill(edit frame, viewport.cells, "░", faint)
+  if framing is some(chosen) {
+    fill(edit frame, viewport.cells_of(chosen.crop), " ", Style {})
+    if chosen.headline is some(spot) { draw_headline(edit frame, viewport.cells_of(spot)) }
+  }
+}
+
+// Draws just what a crop shows.
+pub fn draw_preview(edit frame: Frame, framing: Framing) {
+  viewport = Viewport.fitting(framing.crop, all_cells(frame)) else return
+  fill(edit frame, viewport.cells, "·", faint)
+  if framing.headline is some(spot) { draw_headline(edit frame, viewport.cells_of(spot)) }
+}
+
+fn draw_headline(edit frame: Frame, cells: Cells) {
+  fill(edit frame, cells, "≡", headline_style)
+  word = if cells.columns() >= 8 { "HEADLINE" } else { "Aa" }
+  if word.size <= cells.columns() {
+    column = cells.left + (cells.columns() - word.size) / 2
+    frame.put(column, cells.top + (cells.rows() - 1) / 2, word, Style {
+      ..headline_style,
+      bold: true,
+    })
+  }
+}
+
+fn fill(edit frame: Frame, cells: Cells, glyph: Str, style: Style) {
+  line = glyph.repeat(cells.columns())
+  for row in cells.top..cells.bottom { frame.put(cells.left, row, line, style) }
 }
 
 // The block has to be at least two cells each way.

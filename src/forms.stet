@@ -1,5 +1,6 @@
 // The dialogs in which the editor types names and numbers, and how their text is read.
 import ./geometry { Dimensions, Length, max_length }
+import ./plan { Misfit }
 
 pub table Question | label: Str | hint: Str {
   size             | "Size"     | "width x height in pixels, as 6000x4000"
@@ -28,6 +29,11 @@ pub fn Form.size(self) -> Dimensions {
     question: :size,
     message: "Give a width and a height from 1 to {max_length.with_commas()}, as 6000x4000.",
   }
+}
+
+// Finds the answer that has to change if the form's answers don't fit the plan.
+pub fn Form.blame(self, misfit: Misfit) -> BadAnswer {
+  BadAnswer { question: :size, message: misfit.message() }
 }
 
 fn Form.answer(self, question: Question) -> Str {

@@ -15,6 +15,10 @@ pub Dimensions is Shown {
 
 pub data Rect { x: Offset, y: Offset, width: Length, height: Length }
 
+pub Rect is Shown {
+  fn text(self) -> Text { "{@width}×{@height} at {@x},{@y}" }
+}
+
 // The rectangle of this size whose corner is at (0, 0).
 pub fn Dimensions.bounds(self) -> Rect { Rect { x: 0, y: 0, width: @width, height: @height } }
 

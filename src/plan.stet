@@ -96,7 +96,7 @@ pub fn Plan.starter(photo: Dimensions) -> Plan {
 pub fn Plan.with_photo(self, photo: Dimensions) -> Plan {
   claim if succeeds { result.shapes == @shapes }
 
-  Plan.new(photo, @boxes, @shapes)
+  Plan.new(photo, copy @boxes, copy @shapes)
 }
 
 // Replaces a box, or adds one if `at` is the number of boxes.

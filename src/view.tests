@@ -2,6 +2,7 @@
 import ./geometry { Dimensions }
 
 const escape = "\x1b"
+const right = "\x1b[C"
 
 type Editor { state: App, session: ui.Session, screen: Text = "" }
 
@@ -24,7 +25,7 @@ test "the program begins by asking for the photograph's size" {
   expect after_typing([]).screen.contains("How large is the photograph?")
 
   editor = after_typing(["3000x2000\r"])
-  expect editor.state.photo == Dimensions { width: 3000, height: 2000 }
+  expect editor.state.plan.photo == Dimensions { width: 3000, height: 2000 }
   expect editor.screen.contains("3000×2000") and not editor.screen.contains("How large")
 }
 
@@ -37,4 +38,17 @@ test "a size that can't be read stays in the form, to be corrected" {
 
 test "Esc leaves the size as it was" {
   expect after_typing(["30x20\r", "z50x50", escape]).screen.contains("30×20")
+}
+
+test "each shape shows its crop and its headline's spot" {
+  var editor = after_typing(["3000x2000\r"])
+  expect editor.screen.contains("Suggested crop 3000×1000 at 0,500. Headline 1050×300 at 975,850.")
+  expect editor.screen.contains("Square tile 1:1") and editor.screen.contains("Phone header 9:16")
+  editor.press(right)
+  expect editor.screen.contains("Suggested crop 2000×2000 at 500,0.")
+}
+
+test "it says so if the photograph is too small for a shape" {
+  editor = after_typing(["8x100\r", right, right])
+  expect editor.screen.contains("The photograph is too small. An exact 9:16 needs 9×16.")
 }

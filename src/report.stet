@@ -1,0 +1,24 @@
+// Says in words what became of a shape.
+import ./boxes { MarkedBox }
+import ./plan { Plan }
+import ./shapes { Framing, Shape }
+
+pub fn on_shape(current: Plan, at: Size) -> Text {
+  shape = current.shapes.get(at) else return "There are no shapes."
+  match current.outcomes[at] {
+    :suggested(framing) => "Suggested crop {framing.crop}. {on_headline(shape, framing)}"
+    :pinned(framing) => "Pinned crop {framing.crop}. {on_headline(shape, framing)}"
+    :blocked(named) => "No {shape.ratio} crop works. In the way: {listed(named)}."
+    :photo_too_small =>
+      "The photograph is too small. An exact {shape.ratio} needs {shape.ratio.unit()}."
+  }
+}
+
+fn on_headline(shape: Shape, framing: Framing) -> Text {
+  if framing.headline is some(spot) { return "Headline {spot}." }
+  if shape.headline is none { "No headline." } else { "No room for the headline." }
+}
+
+fn listed(named: [MarkedBox]) -> Text {
+  named.map(box => "{box.name} ({box.mark.title})").join(", ")
+}
