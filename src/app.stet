@@ -1,32 +1,118 @@
 // The state of the interface, and what the editor can do to it. Nothing here uses the terminal.
+import ./boxes { Mark, MarkedBox }
 import ./forms { Form }
 import ./geometry { Dimensions }
+import ./placing { Direction, Pace }
 import ./plan { Plan }
+import ./shapes { Outcome }
 
 // What stands in for the photograph until the editor gives its size.
 const usual_photo = Dimensions { width: 6000, height: 4000 }
 
-pub type Mode = browsing | answering(Form)
+pub type Mode = browsing | placing(Placing) | answering(Form)
 
-// `shape_at` is the position of the selected shape, or 0 if there are none.
-pub data App { plan: Plan, mode: Mode, shape_at: Size = 0 }
+// The arrow keys are moving or resizing the selected item. `draft` is the plan as it will be if the
+// editor accepts that.
+pub data Placing { draft: Plan, is_resizing: Bool = false }
+
+// Which of the two selections the keys act on.
+pub type Focus = shapes | boxes
+
+// `shape_at` and `box_at` are the positions of the selected items, or 0 in an empty list.
+pub data App {
+  plan: Plan,
+  mode: Mode,
+  focus: Focus = :shapes,
+  shape_at: Size = 0,
+  box_at: Size = 0,
+  pace: Pace = :coarse,
+}
 
 pub fn App.new() -> App {
   App { plan: Plan.starter(usual_photo), mode: :answering(forms.photo_form()) }
 }
 
-// Applies the form's answers and closes it. If one can't be used, nothing changes.
-pub fn App.submit(edit self, form: Form) {
-  match form.subject {
-    :photo => @plan = @plan.with_photo(form.size())
-  }
+// The plan that's on the screen.
+pub fn App.shown(self) -> read Plan {
+  if @mode is :placing(current) { current.draft } else { @plan }
+}
 
-  @mode = :browsing
+pub fn App.selected_outcome(self) -> Outcome? { @shown().outcomes.get(@shape_at) }
+
+pub fn App.selected_box(self) -> MarkedBox? {
+  if @focus == :boxes { @shown().boxes[@box_at] } else { none }
 }
 
 pub fn App.select_shape(edit self, by: Int) {
+  @focus = :shapes
   @shape_at = stepped(@shape_at, by, @plan.shapes.size)
+}
+
+// The first key only takes the focus to the boxes, since none was highlighted before it.
+pub fn App.select_box(edit self, by: Int) {
+  if @plan.boxes.is_empty() { return }
+  if @focus == :boxes { @box_at = stepped(@box_at, by, @plan.boxes.size) }
+  @focus = :boxes
 }
 
 // Moves a selection along a list, and stops at its ends.
 fn stepped(at: Size, by: Int, count: Size) -> Size { max(min(at + by, count - 1), 0) }
+
+// Every change to the plan comes through here.
+fn App.accept(edit self, take changed: Plan) {
+  @plan = changed
+  @browse()
+}
+
+// Leaves a form or a placement without changing the plan.
+pub fn App.browse(edit self) {
+  @mode = :browsing
+  @shape_at = stepped(@shape_at, 0, @plan.shapes.size)
+  @box_at = stepped(@box_at, 0, @plan.boxes.size)
+  if @plan.boxes.is_empty() { @focus = :shapes }
+}
+
+pub fn App.draw_box(edit self, mark: Mark) {
+  box = MarkedBox { name: @plan.unused_box_name(), mark, area: placing.new_box_area(@plan.photo) }
+  (@focus, @box_at) = (:boxes, @plan.boxes.size)
+  draft = @plan.with_box(@box_at, box) catch _ { panic("a new box always fits") }
+  @mode = :placing(Placing { draft })
+}
+
+pub fn App.start_placing(edit self) {
+  if @focus == :boxes { @mode = :placing(Placing { draft: @plan }) }
+}
+
+pub fn App.nudge(edit self, direction: Direction) {
+  :placing(Placing { draft, is_resizing }) = @mode else return
+  step = placing.step_size(draft.photo, @pace)
+  box = draft.boxes[@box_at]
+  area = if is_resizing {
+    placing.stretched(box.area, direction, step, draft.photo)
+  } else {
+    placing.moved(box.area, direction, step, draft.photo)
+  }
+
+  nudged = draft.with_box(@box_at, MarkedBox { ..box, area }) catch _ {
+    panic("a nudge stays inside the photograph")
+  }
+
+  @mode = :placing(Placing { draft: nudged, is_resizing })
+}
+
+pub fn App.toggle_resizing(edit self) {
+  if edit @mode is :placing(current) { current.is_resizing = not current.is_resizing }
+}
+
+pub fn App.finish_placing(edit self) { @accept(copy @shown()) }
+
+pub fn App.delete(edit self) {
+  if @focus == :boxes { @accept(@plan.without_box(@box_at)) }
+}
+
+// Applies the form's answers and closes it. If one can't be used, nothing changes.
+pub fn App.submit(edit self, form: Form) {
+  @accept(match form.subject {
+    :photo => @plan.with_photo(form.size())
+  })
+}

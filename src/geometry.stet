@@ -58,6 +58,12 @@ pub fn Rect.overlaps(self, other: Rect) -> Bool {
   @x < other.right() and other.x < @right() and @y < other.bottom() and other.y < @bottom()
 }
 
+pub fn Rect.overlap_with(self, other: Rect) -> Rect? {
+  if not @overlaps(other) { return none }
+  (x, y) = (max(@x, other.x), max(@y, other.y))
+  Rect { x, y, width: min(@right(), other.right()) - x, height: min(@bottom(), other.bottom()) - y }
+}
+
 // The smallest rectangle that contains both.
 pub fn Rect.joined_with(self, other: Rect) -> Rect {
   (x, y) = (min(@x, other.x), min(@y, other.y))

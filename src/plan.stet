@@ -107,9 +107,11 @@ pub fn Plan.with_box(self, at: Size, box: MarkedBox) -> Plan {
 }
 
 pub fn Plan.without_box(self, at: Size) -> Plan {
-  claim if succeeds { result.shapes == @shapes }
+  claim result.shapes == @shapes
 
-  Plan.new(@photo, @boxes[..at] + @boxes[at + 1..], @shapes)
+  Plan.new(@photo, @boxes[..at] + @boxes[at + 1..], copy @shapes) catch _ {
+    panic("the other boxes still fit")
+  }
 }
 
 // Replaces a shape, or adds one if `at` is the number of shapes.
@@ -123,7 +125,15 @@ pub fn Plan.with_shape(self, at: Size, shape: Shape) -> Plan {
 }
 
 pub fn Plan.without_shape(self, at: Size) -> Plan {
-  Plan.new(@photo, @boxes, @shapes[..at] + @shapes[at + 1..])
+  Plan.new(@photo, @boxes, @shapes[..at] + @shapes[at + 1..]) catch _ {
+    panic("the other shapes still fit")
+  }
+}
+
+pub fn Plan.unused_box_name(self) -> Text {
+  var number = @boxes.size + 1
+  while @boxes.any(box => box.name == "Box {number}") { number += 1 }
+  "Box {number}"
 }
 
 fn replaced<T: Copy>(items: [T], at: Size, take item: T) -> List<T> {

@@ -1,7 +1,7 @@
 // Says in words what became of a shape.
 import ./boxes { MarkedBox }
 import ./plan { Plan }
-import ./shapes { Framing, Shape }
+import ./shapes { Framing, Outcome, Shape }
 
 pub fn on_shape(current: Plan, at: Size) -> Text {
   shape = current.shapes.get(at) else return "There are no shapes."
@@ -12,6 +12,13 @@ pub fn on_shape(current: Plan, at: Size) -> Text {
     :photo_too_small =>
       "The photograph is too small. An exact {shape.ratio} needs {shape.ratio.unit()}."
   }
+}
+
+pub fn on_box(box: MarkedBox) -> Text { "{box.name} ({box.mark.title}) is {box.area}." }
+
+// A word or two, if the box is why an outcome isn't as it should be.
+pub fn trouble_with(box: MarkedBox, outcome: Outcome) -> Str? {
+  if outcome is :blocked(named) and named.has(box) { "in the way" } else { none }
 }
 
 fn on_headline(shape: Shape, framing: Framing) -> Text {

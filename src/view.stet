@@ -1,42 +1,103 @@
-// What the screen shows, and what each key does.
+// What the screen shows.
 import extra/term_ui as ui
-import extra/tui { Style }
+import extra/tui { Run, Style }
 import ./app { App }
+import ./boxes { MarkedBox }
 import ./drawing
 import ./forms { Form }
-import ./plan
+import ./keys
+import ./plan { Plan }
 import ./report
-import ./shapes { Outcome, Shape }
+import ./shapes { Outcome }
 
 const min_tile_columns = 24
+const first_box_advice = "Outline what matters.\n\nk  a thing to keep\nx  a thing to leave out\nw  one that may appear\n   only whole"
 
 // This runs several times for each key, so the state changes only inside a handler.
 pub fn show(edit state: App) {
   ui.with_size((columns, rows) => {
-    framing = state.plan.outcomes.get(state.shape_at)?.framing()
-    ui.canvas((edit frame) => drawing.draw_photo(edit frame, state.plan.photo, framing))
+    ui.row(height: :fill, () => {
+      ui.canvas((edit frame) => {
+        drawing.draw_photo(
+          edit frame,
+          state.shown(),
+          state.selected_outcome(),
+          state.selected_box(),
+        )
+      })
+
+      boxes_panel(state, columns)
+    })
+
     shapes_panel(state, columns, rows)
-    ui.text(report.on_shape(state.plan, state.shape_at))
+    ui.text(report.on_shape(state.shown(), state.shape_at))
+    ui.label(state.selected_box().map(box => report.on_box(box)) else "")
   })
 
-  if ui.is_pressed(:left) { state.select_shape(-1) }
-  if ui.is_pressed(:right) { state.select_shape(1) }
-  if ui.is_pressed(:char('z'), help: "photo size") { state.mode = :answering(forms.photo_form()) }
-  if ui.is_pressed(:char('q'), help: "quit") { ui.quit() }
-  ui.key_help()
+  for line in keys.hints(state) { hint_line(line) }
+  if state.mode is :answering(form) {
+    form_dialog(edit state, form)
+  } else {
+    ui.on_event(event => event is :key(key, mods) and keys.press(edit state, key, mods))
+  }
+}
 
-  if state.mode is :answering(form) { form_dialog(edit state, form) }
+fn hint_line(hints: [keys.Hint]) {
+  runs = hints.flat_map(hint => {
+    pair: List<Run> = [
+      Run { text: hint.key, style: Style { bold: true } },
+      Run { text: " {hint.action}  ", style: ui.theme().muted },
+    ]
+    pair
+  })
+
+  ui.styled_text(runs, wraps: false)
+}
+
+fn boxes_panel(state: App, columns: Size) {
+  boxes = state.shown().boxes
+  outcome = state.selected_outcome()
+  ui.with_size(width: :fixed(min(columns * 3 / 8, 40)), (_, rows) => {
+    page = Page.around(state.box_at, boxes.size, max(rows - 2, 0))
+    ui.panel(page.title("Boxes"), height: :fill, () => {
+      if boxes.is_empty() { ui.text(first_box_advice, style: ui.theme().muted) }
+      for at in page.first..page.end {
+        box_row(boxes[at], outcome, is_selected: state.focus == :boxes and at == state.box_at)
+      }
+    })
+  })
+}
+
+fn box_row(box: MarkedBox, outcome: Outcome?, is_selected: Bool) {
+  look = drawing.look_of(box.mark)
+  ui.row(gap: 1, () => {
+    ui.label(look.glyph, style: Style { color: look.color })
+    ui.label(
+      box.name,
+      style: if is_selected { ui.theme().selection } else { Style {} },
+      width: :fill,
+    )
+    if outcome is some(known) and report.trouble_with(box, known) is some(trouble) {
+      ui.label(trouble, style: Style { ..ui.theme().error, bold: true })
+    } else {
+      ui.label(box.mark.title, style: ui.theme().muted)
+    }
+  })
 }
 
 fn shapes_panel(state: App, columns: Size, rows: Size) {
-  page = Page.around(state.shape_at, state.plan.shapes.size, columns / min_tile_columns)
+  page = Page.around(state.shape_at, state.shown().shapes.size, columns / min_tile_columns)
   preview_rows = max(rows / 5, 1)
+  selection = if state.focus == :shapes {
+    ui.theme().selection
+  } else {
+    ui.theme().inactive_selection
+  }
+
   ui.panel(page.title("Shapes"), height: :fixed(preview_rows + 3), () => ui.row(gap: 1, () => {
     for at in page.first..page.end {
-      style = if at == state.shape_at { ui.theme().selection } else { Style {} }
-      ui.column(width: :fill, () => {
-        shape_tile(state.plan.shapes[at], state.plan.outcomes[at], style, preview_rows)
-      })
+      style = if at == state.shape_at { selection } else { Style {} }
+      ui.column(width: :fill, () => shape_tile(state.shown(), at, style, preview_rows))
     }
   }))
 }
@@ -54,12 +115,13 @@ fn Page.title(self, name: Str) -> Text {
   if @end - @first == @count { name } else { "{name} {@first + 1}–{@end} of {@count}" }
 }
 
-fn shape_tile(shape: Shape, outcome: Outcome, style: Style, preview_rows: Size) {
+fn shape_tile(current: Plan, at: Size, style: Style, preview_rows: Size) {
+  (shape, outcome) = (current.shapes[at], current.outcomes[at])
   ui.label("{shape.name} {shape.ratio}", style: style, align: :center)
   if outcome.framing() is some(framing) {
     ui.canvas(
       height: :fixed(preview_rows),
-      (edit frame) => drawing.draw_preview(edit frame, framing),
+      (edit frame) => drawing.draw_preview(edit frame, framing, current.boxes),
     )
   } else {
     ui.column(height: :fixed(preview_rows), () => {
@@ -83,7 +145,8 @@ fn form_dialog(edit state: App, take form: Form) {
     ui.text(form.problem, style: ui.theme().error)
     ui.label("Enter accept  Tab next field  Esc cancel", style: ui.theme().muted)
 
-    state.mode = if ui.is_pressed(:escape) { :browsing } else { :answering(form) }
+    state.mode = :answering(form)
+    if ui.is_pressed(:escape) { state.browse() }
     if is_submitted {
       state.submit(form) catch e {
         bad = match e {

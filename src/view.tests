@@ -1,8 +1,12 @@
 // A Session runs the view with no terminal.
 import ./geometry { Dimensions }
+import ./model { rect }
 
 const escape = "\x1b"
+const up = "\x1b[A"
+const down = "\x1b[B"
 const right = "\x1b[C"
+const left = "\x1b[D"
 
 type Editor { state: App, session: ui.Session, screen: Text = "" }
 
@@ -51,4 +55,37 @@ test "each shape shows its crop and its headline's spot" {
 test "it says so if the photograph is too small for a shape" {
   editor = after_typing(["8x100\r", right, right])
   expect editor.screen.contains("The photograph is too small. An exact 9:16 needs 9×16.")
+}
+
+test "a box is drawn with the arrows, and the crops follow it before it's accepted" {
+  var editor =
+    after_typing(["6000x4000\r", "k", left.repeat(20), up.repeat(15), " ", right, "ff", down])
+  expect editor.screen.contains("Box 1 (keep) is 1100×1001 at 500,0.")
+  expect editor.screen.contains("Suggested crop 6000×2000 at 0,0.")
+  expect editor.state.plan.boxes.is_empty()
+
+  editor.press("\r")
+  expect editor.state.plan.boxes.map(box => box.area) == [rect(500, 0, 1100, 1001)]
+}
+
+test "Esc drops a new box, and puts back one that was being moved" {
+  expect after_typing(["6000x4000\r", "k", left, escape]).screen
+    == after_typing(["6000x4000\r"]).screen
+  expect after_typing(["6000x4000\r", "w\r\r", left, escape]).screen
+    == after_typing(["6000x4000\r", "w\r"]).screen
+}
+
+test "the boxes that are in the way are named, until one is deleted" {
+  var editor = after_typing(["6000x4000\r", "k\r", "w", left.repeat(20), "\r", "x\r"])
+  expect editor.screen.contains("No 3:1 crop works. In the way: Box 1 (keep), Box 3 (leave out).")
+  expect editor.screen.count("in the way") == 2 and editor.screen.count("no crop works") == 3
+
+  editor.press("{up}{up}d")
+  expect editor.state.plan.boxes.map(box => box.name) == ["Box 2", "Box 3"]
+  expect editor.screen.contains("Suggested crop")
+}
+
+test "the photograph can't be made too small for its boxes" {
+  editor = after_typing(["6000x4000\r", "k\r", "z600x400\r"])
+  expect editor.screen.contains("The box Box 1 doesn't fit inside the photograph.")
 }

@@ -1,0 +1,78 @@
+// What each key does outside a form, and the hints that say so.
+import extra/term_ui as ui
+import extra/tui { Key, Mods }
+import ./app { App }
+import ./forms
+import ./placing
+
+// Returns whether the key meant anything.
+pub fn press(edit state: App, key: Key, mods: Mods) -> Bool {
+  if mods != :plain { return false }
+  match state.mode {
+    :browsing => press_while_browsing(edit state, key)
+    :placing(_) => press_while_placing(edit state, key)
+    :answering(_) => false
+  }
+}
+
+fn press_while_browsing(edit state: App, key: Key) -> Bool {
+  match key {
+    :left => state.select_shape(-1)
+    :right => state.select_shape(1)
+    :up => state.select_box(-1)
+    :down => state.select_box(1)
+    :char('k') => state.draw_box(:keep)
+    :char('x') => state.draw_box(:leave_out)
+    :char('w') => state.draw_box(:whole)
+    :enter => state.start_placing()
+    :char('d') | :delete => state.delete()
+    :char('z') => state.mode = :answering(forms.photo_form())
+    :char('q') => ui.quit()
+    else => return false
+  }
+
+  true
+}
+
+fn press_while_placing(edit state: App, key: Key) -> Bool {
+  match key {
+    :left => state.nudge(:left)
+    :right => state.nudge(:right)
+    :up => state.nudge(:up)
+    :down => state.nudge(:down)
+    :char(' ') => state.toggle_resizing()
+    :char('f') => state.pace = placing.next_pace(state.pace)
+    :enter => state.finish_placing()
+    :escape => state.browse()
+    else => return false
+  }
+
+  true
+}
+
+pub data Hint { key: Text, action: Text }
+
+fn hint(key: Str, action: Str) -> Hint { Hint { key, action } }
+
+// Two lines of hints for the keys that work now.
+pub fn hints(state: App) -> [List<Hint>; 2] {
+  if state.mode is :placing(current) {
+    (now, other) = if current.is_resizing { ("resize", "move") } else { ("move", "resize") }
+    step = placing.step_size(state.plan.photo, state.pace)
+    return [
+      [
+        hint("←↑↓→", "{now} by {step} px"),
+        hint("Space", "{other} instead"),
+        hint("f", "change the step"),
+      ],
+      [hint("Enter", "done"), hint("Esc", "cancel")],
+    ]
+  }
+
+  var selection: List<Hint> = [hint("←→", "shapes"), hint("↑↓", "boxes")]
+  if state.focus == :boxes {
+    selection.append([hint("Enter", "move"), hint("d", "delete")])
+  }
+
+  [selection, [hint("k x w", "draw a box"), hint("z", "photo size"), hint("q", "quit")]]
+}
