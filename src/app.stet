@@ -104,15 +104,27 @@ pub fn App.toggle_resizing(edit self) {
   if edit @mode is :placing(current) { current.is_resizing = not current.is_resizing }
 }
 
-pub fn App.finish_placing(edit self) { @accept(copy @shown()) }
+pub fn App.finish_placing(edit self) {
+  is_new_box = @shown().boxes.size > @plan.boxes.size
+  @accept(copy @shown())
+  if is_new_box { @mode = :answering(forms.box_name_form(@box_at)) }
+}
+
+pub fn App.open_form(edit self) {
+  if @selected_box() is some(box) { @mode = :answering(forms.box_form(@box_at, box)) }
+}
+
+pub fn App.change_mark(edit self) {
+  box = @selected_box() else return
+  mark = Mark.all[(Int(box.mark) + 1) % Mark.all.size]
+  @accept(@plan.with_box(@box_at, MarkedBox { ..box, mark }) catch _ {
+    panic("the box hasn't moved")
+  })
+}
 
 pub fn App.delete(edit self) {
   if @focus == :boxes { @accept(@plan.without_box(@box_at)) }
 }
 
 // Applies the form's answers and closes it. If one can't be used, nothing changes.
-pub fn App.submit(edit self, form: Form) {
-  @accept(match form.subject {
-    :photo => @plan.with_photo(form.size())
-  })
-}
+pub fn App.submit(edit self, form: Form) { @accept(form.applied_to(@plan)) }

@@ -25,6 +25,8 @@ fn press_while_browsing(edit state: App, key: Key) -> Bool {
     :char('x') => state.draw_box(:leave_out)
     :char('w') => state.draw_box(:whole)
     :enter => state.start_placing()
+    :char('e') => state.open_form()
+    :char('m') => state.change_mark()
     :char('d') | :delete => state.delete()
     :char('z') => state.mode = :answering(forms.photo_form())
     :char('q') => ui.quit()
@@ -71,7 +73,12 @@ pub fn hints(state: App) -> [List<Hint>; 2] {
 
   var selection: List<Hint> = [hint("←→", "shapes"), hint("↑↓", "boxes")]
   if state.focus == :boxes {
-    selection.append([hint("Enter", "move"), hint("d", "delete")])
+    selection.append([
+      hint("Enter", "move"),
+      hint("e", "edit"),
+      hint("m", "mark"),
+      hint("d", "delete"),
+    ])
   }
 
   [selection, [hint("k x w", "draw a box"), hint("z", "photo size"), hint("q", "quit")]]

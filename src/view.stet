@@ -151,7 +151,7 @@ fn form_dialog(edit state: App, take form: Form) {
       state.submit(form) catch e {
         bad = match e {
           forms.BadAnswer(answer) => answer
-          plan.Misfit(misfit) => form.blame(misfit)
+          plan.Misfit(misfit) => forms.blame(misfit)
         }
 
         state.mode = :answering(Form { ..form, problem: bad.message })

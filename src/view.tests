@@ -3,6 +3,7 @@ import ./geometry { Dimensions }
 import ./model { rect }
 
 const escape = "\x1b"
+const clear_field = "\x15"
 const up = "\x1b[A"
 const down = "\x1b[B"
 const right = "\x1b[C"
@@ -71,12 +72,12 @@ test "a box is drawn with the arrows, and the crops follow it before it's accept
 test "Esc drops a new box, and puts back one that was being moved" {
   expect after_typing(["6000x4000\r", "k", left, escape]).screen
     == after_typing(["6000x4000\r"]).screen
-  expect after_typing(["6000x4000\r", "w\r\r", left, escape]).screen
-    == after_typing(["6000x4000\r", "w\r"]).screen
+  expect after_typing(["6000x4000\r", "w\r\r\r", left, escape]).screen
+    == after_typing(["6000x4000\r", "w\r\r"]).screen
 }
 
 test "the boxes that are in the way are named, until one is deleted" {
-  var editor = after_typing(["6000x4000\r", "k\r", "w", left.repeat(20), "\r", "x\r"])
+  var editor = after_typing(["6000x4000\r", "k\r\r", "w", left.repeat(20), "\r\r", "x\r\r"])
   expect editor.screen.contains("No 3:1 crop works. In the way: Box 1 (keep), Box 3 (leave out).")
   expect editor.screen.count("in the way") == 2 and editor.screen.count("no crop works") == 3
 
@@ -86,6 +87,35 @@ test "the boxes that are in the way are named, until one is deleted" {
 }
 
 test "the photograph can't be made too small for its boxes" {
-  editor = after_typing(["6000x4000\r", "k\r", "z600x400\r"])
+  editor = after_typing(["6000x4000\r", "k\r\r", "z600x400\r"])
   expect editor.screen.contains("The box Box 1 doesn't fit inside the photograph.")
+}
+
+test "a new box is named as soon as it's placed" {
+  var editor = after_typing(["6000x4000\r", "k\r"])
+  expect editor.screen.contains("What's in this box?")
+  editor.press(" Clock tower \r")
+  expect editor.screen.contains("Clock tower (keep) is 1000×1000 at 2500,1500.")
+
+  editor.press("w\rClock tower\r")
+  expect editor.screen.contains("The name Clock tower is already taken.")
+}
+
+test "a box's exact pixels can be typed, and a mistake takes the cursor to its field" {
+  var editor =
+    after_typing(["6000x4000\r", "k\rTower\r", "e\t{clear_field}-1,7\t{clear_field}33x44\r"])
+  expect editor.screen.contains("Give the pixels from the left")
+  editor.press("{clear_field}5967,7\r")
+  expect editor.screen.contains("Tower (keep) is 33×44 at 5967,7.")
+
+  editor.press("e\t{clear_field}5968,7\r")
+  expect editor.screen.contains("The box Tower doesn't fit inside the photograph.")
+}
+
+test "m goes through the marks" {
+  var editor = after_typing(["6000x4000\r", "k\rTower\r"])
+  for title in ["leave out", "whole", "keep"] {
+    editor.press("m")
+    expect editor.screen.contains("Tower ({title})")
+  }
 }
