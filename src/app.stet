@@ -1,10 +1,11 @@
 // The state of the interface, and what the editor can do to it. Nothing here uses the terminal.
 import ./boxes { Mark, MarkedBox }
 import ./forms { Form }
-import ./geometry { Dimensions }
+import ./geometry { Dimensions, Rect }
 import ./placing { Direction, Pace }
 import ./plan { Plan }
-import ./shapes { Outcome }
+import ./search
+import ./shapes { Outcome, Shape }
 
 // What stands in for the photograph until the editor gives its size.
 const usual_photo = Dimensions { width: 6000, height: 4000 }
@@ -79,22 +80,59 @@ pub fn App.draw_box(edit self, mark: Mark) {
   @mode = :placing(Placing { draft })
 }
 
+// Placing a shape's crop pins it.
 pub fn App.start_placing(edit self) {
-  if @focus == :boxes { @mode = :placing(Placing { draft: @plan }) }
+  draft = match @focus {
+    :boxes => copy @plan
+    :shapes => @with_pin(@crop_to_pin() else return)
+  }
+
+  @mode = :placing(Placing { draft })
+}
+
+pub fn App.toggle_pin(edit self) {
+  shape = @plan.shapes.get(@shape_at) else return
+  @accept(if shape.pin is none { @with_pin(@crop_to_pin() else return) } else { @with_pin(none) })
+}
+
+// The selected shape's crop. If the boxes allow none, the editor starts from one that ignores them.
+fn App.crop_to_pin(self) -> Rect? {
+  match try @selected_outcome() {
+    :suggested(framing) | :pinned(framing) => framing.crop
+    :blocked(_) => search.best_crop(@plan.photo, @plan.shapes[@shape_at].ratio, [])
+    :photo_too_small => none
+  }
+}
+
+fn App.with_pin(self, pin: Rect?) -> Plan {
+  @plan.with_shape(@shape_at, Shape { ..@plan.shapes[@shape_at], pin }) catch _ {
+    panic("the pin is a crop of its shape")
+  }
 }
 
 pub fn App.nudge(edit self, direction: Direction) {
   :placing(Placing { draft, is_resizing }) = @mode else return
-  step = placing.step_size(draft.photo, @pace)
-  box = draft.boxes[@box_at]
-  area = if is_resizing {
-    placing.stretched(box.area, direction, step, draft.photo)
-  } else {
-    placing.moved(box.area, direction, step, draft.photo)
-  }
+  (photo, step) = (draft.photo, placing.step_size(draft.photo, @pace))
+  nudged = if @selected_box() is some(box) {
+    area = if is_resizing {
+      placing.stretched(box.area, direction, step, photo)
+    } else {
+      placing.moved(box.area, direction, step, photo)
+    }
 
-  nudged = draft.with_box(@box_at, MarkedBox { ..box, area }) catch _ {
-    panic("a nudge stays inside the photograph")
+    draft.with_box(@box_at, MarkedBox { ..box, area }) catch _ {
+      panic("a nudge stays inside the photograph")
+    }
+  } else {
+    shape = draft.shapes[@shape_at]
+    crop = shape.pin else panic("a crop that's being placed is pinned")
+    @with_pin(
+      if is_resizing {
+        placing.zoomed(crop, shape.ratio, direction, step, photo)
+      } else {
+        placing.moved(crop, direction, step, photo)
+      }
+    )
   }
 
   @mode = :placing(Placing { draft: nudged, is_resizing })

@@ -25,6 +25,7 @@ fn press_while_browsing(edit state: App, key: Key) -> Bool {
     :char('x') => state.draw_box(:leave_out)
     :char('w') => state.draw_box(:whole)
     :enter => state.start_placing()
+    :char('p') => state.toggle_pin()
     :char('e') => state.open_form()
     :char('m') => state.change_mark()
     :char('d') | :delete => state.delete()
@@ -78,6 +79,11 @@ pub fn hints(state: App) -> [List<Hint>; 2] {
       hint("e", "edit"),
       hint("m", "mark"),
       hint("d", "delete"),
+    ])
+  } else if state.selected_outcome() is some(outcome) and outcome != :photo_too_small {
+    selection.append([
+      hint("Enter", "crop by hand"),
+      hint("p", if outcome is :pinned(_) { "unpin" } else { "pin" }),
     ])
   }
 

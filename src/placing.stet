@@ -1,5 +1,5 @@
 // Moves and resizes a rectangle with the arrow keys. It stops at the photograph's edges.
-import ./geometry { Dimensions, Length, Rect }
+import ./geometry { Dimensions, Length, Ratio, Rect }
 
 pub table Direction | x_sign: Int | y_sign: Int {
   left              | -1          | 0
@@ -52,6 +52,31 @@ pub fn stretched(rect: Rect, direction: Direction, step: Length, photo: Dimensio
     ..rect,
     width: (rect.width + direction.x_sign * step).clamp(1, photo.width - rect.x),
     height: (rect.height + direction.y_sign * step).clamp(1, photo.height - rect.y),
+  }
+}
+
+// Grows a crop for right and down, or shrinks it for left and up, about its middle. Its longer side
+// changes by about `step`, or by as little as exact proportions allow.
+pub fn zoomed(
+  crop: Rect,
+  ratio: Ratio,
+  direction: Direction,
+  step: Length,
+  photo: Dimensions,
+) -> Rect {
+  require photo.bounds().contains(crop), ratio.matches(crop)
+  claim photo.bounds().contains(result) and ratio.matches(result)
+
+  unit = ratio.unit()
+  change = (direction.x_sign + direction.y_sign) * max(step / max(unit.width, unit.height), 1)
+  wanted_width = max(crop.width + change * unit.width, unit.width)
+  Dimensions { width, height } = ratio.largest_within(min(wanted_width, photo.width), photo.height)
+    else panic("the crop is at least one unit, and fits")
+  Rect {
+    x: (crop.x + (crop.width - width) / 2).clamp(0, photo.width - width),
+    y: (crop.y + (crop.height - height) / 2).clamp(0, photo.height - height),
+    width,
+    height,
   }
 }
 

@@ -8,6 +8,7 @@ pub fn on_shape(current: Plan, at: Size) -> Text {
   match current.outcomes[at] {
     :suggested(framing) => "Suggested crop {framing.crop}. {on_headline(shape, framing)}"
     :pinned(framing) => "Pinned crop {framing.crop}. {on_headline(shape, framing)}"
+      + warnings(current.boxes, current.outcomes[at])
     :blocked(named) => "No {shape.ratio} crop works. In the way: {listed(named)}."
     :photo_too_small =>
       "The photograph is too small. An exact {shape.ratio} needs {shape.ratio.unit()}."
@@ -18,7 +19,24 @@ pub fn on_box(box: MarkedBox) -> Text { "{box.name} ({box.mark.title}) is {box.a
 
 // A word or two, if the box is why an outcome isn't as it should be.
 pub fn trouble_with(box: MarkedBox, outcome: Outcome) -> Str? {
-  if outcome is :blocked(named) and named.has(box) { "in the way" } else { none }
+  match outcome {
+    :blocked(named) if named.has(box) => "in the way"
+    :pinned(framing) if not box.allows(framing.crop) => {
+      if box.mark == :leave_out {
+        "showing"
+      } else if framing.crop.overlaps(box.area) {
+        "cut"
+      } else {
+        "lost"
+      }
+    }
+    else => none
+  }
+}
+
+// Names the boxes that a pinned crop doesn't honor.
+fn warnings(boxes: [MarkedBox], outcome: Outcome) -> Text {
+  boxes.filter_map(box => " {box.name} is {try trouble_with(box, outcome)}.").join("")
 }
 
 fn on_headline(shape: Shape, framing: Framing) -> Text {

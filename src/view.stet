@@ -10,7 +10,7 @@ import ./plan { Plan }
 import ./report
 import ./shapes { Outcome }
 
-const min_tile_columns = 24
+const min_tile_columns = 26
 const first_box_advice = "Outline what matters.\n\nk  a thing to keep\nx  a thing to leave out\nw  one that may appear\n   only whole"
 
 // This runs several times for each key, so the state changes only inside a handler.
@@ -117,7 +117,10 @@ fn Page.title(self, name: Str) -> Text {
 
 fn shape_tile(current: Plan, at: Size, style: Style, preview_rows: Size) {
   (shape, outcome) = (current.shapes[at], current.outcomes[at])
-  ui.label("{shape.name} {shape.ratio}", style: style, align: :center)
+  has_trouble = current.boxes.any(box => report.trouble_with(box, outcome) is not none)
+  tag = if shape.pin is none { "" } else if has_trouble { " pinned!" } else { " pinned" }
+  color = if has_trouble { ui.theme().error.color } else { style.color }
+  ui.label("{shape.name} {shape.ratio}{tag}", style: Style { ..style, color }, align: :center)
   if outcome.framing() is some(framing) {
     ui.canvas(
       height: :fixed(preview_rows),
