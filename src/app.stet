@@ -149,7 +149,10 @@ pub fn App.finish_placing(edit self) {
 }
 
 pub fn App.open_form(edit self) {
-  if @selected_box() is some(box) { @mode = :answering(forms.box_form(@box_at, box)) }
+  @mode = :answering(match @focus {
+    :boxes => forms.box_form(@box_at, @plan.boxes[@box_at])
+    :shapes => forms.shape_form(@shape_at, @plan.shapes.get(@shape_at) else return)
+  })
 }
 
 pub fn App.change_mark(edit self) {
@@ -161,8 +164,14 @@ pub fn App.change_mark(edit self) {
 }
 
 pub fn App.delete(edit self) {
-  if @focus == :boxes { @accept(@plan.without_box(@box_at)) }
+  match @focus {
+    :boxes => @accept(@plan.without_box(@box_at))
+    :shapes => if not @plan.shapes.is_empty() { @accept(@plan.without_shape(@shape_at)) }
+  }
 }
 
 // Applies the form's answers and closes it. If one can't be used, nothing changes.
-pub fn App.submit(edit self, form: Form) { @accept(form.applied_to(@plan)) }
+pub fn App.submit(edit self, form: Form) {
+  @accept(form.applied_to(@plan))
+  if form.subject is :shape(at) { (@focus, @shape_at) = (:shapes, at) }
+}

@@ -1,19 +1,23 @@
 // The dialogs in which the editor types names and numbers, and how their text is read.
 import unicode
 import ./boxes { MarkedBox }
-import ./geometry { Dimensions, Length, Offset, Rect, max_length }
+import ./geometry { Dimensions, Length, Offset, Ratio, Rect, max_length }
+import ./headline { Percent, Share }
 import ./plan { Misfit, Plan }
+import ./shapes { Shape }
 
-pub table Question | label: Str | hint: Str {
-  title            | "Name"     | "a word or two"
-  corner           | "Top left" | "x, y in pixels, as 120,80"
-  size             | "Size"     | "width x height in pixels, as 6000x4000"
+pub table Question | label: Str    | hint: Str {
+  title            | "Name"        | "a word or two"
+  corner           | "Top left"    | "x, y in pixels, as 120,80"
+  size             | "Size"        | "width x height in pixels, as 6000x4000"
+  ratio            | "Proportions" | "width:height, as 16:9 or 1200x630"
+  share            | "Headline %"  | "of the crop, as 40x25. Blank for none"
 }
 
 pub data Field { question: Question, answer: Text = "" }
 
-// What a form describes. A number is the position of a box in the plan.
-pub type Subject = photo | box_name(Size) | box(Size)
+// What a form describes. A number is the position of a box or a shape in the plan.
+pub type Subject = photo | box_name(Size) | box(Size) | shape(Size)
 
 pub data Form { subject: Subject, title: Text, fields: List<Field>, problem: Text = "" }
 
@@ -48,6 +52,29 @@ pub fn box_form(at: Size, box: MarkedBox) -> Form {
   }
 }
 
+pub fn new_shape_form(at: Size) -> Form {
+  Form {
+    subject: :shape(at),
+    title: "Add a shape",
+    fields: [Field { question: :title }, Field { question: :ratio }, Field { question: :share }],
+  }
+}
+
+pub fn shape_form(at: Size, shape: Shape) -> Form {
+  Form {
+    subject: :shape(at),
+    title: "Edit the shape",
+    fields: [
+      Field { question: :title, answer: shape.name },
+      Field { question: :ratio, answer: "{shape.ratio}" },
+      Field {
+        question: :share,
+        answer: shape.headline.map(share => "{share.width}x{share.height}") else "",
+      },
+    ],
+  }
+}
+
 // Returns the plan with these answers in it.
 pub fn Form.applied_to(self, current: Plan) -> Plan {
   match @subject {
@@ -56,13 +83,26 @@ pub fn Form.applied_to(self, current: Plan) -> Plan {
     :box_name(at) => current.with_box(at, MarkedBox { ..current.boxes[at], name: @name() })
     :box(at) =>
       current.with_box(at, MarkedBox { ..current.boxes[at], name: @name(), area: @area() })
+    :shape(at) => current.with_shape(at, Shape {
+      name: @name(),
+      ratio: @ratio(),
+      headline: @share(),
+      pin: current.shapes.get(at)?.pin,
+    })
   }
 }
 
 // Finds the answer that has to change if the form's answers don't fit the plan.
 pub fn blame(misfit: Misfit) -> BadAnswer {
-  question: Question = if misfit is :blank_name | :name_taken(_) { :title } else { :size }
-  BadAnswer { question, message: misfit.message() }
+  message = misfit.message()
+  match misfit {
+    :blank_name | :name_taken(_) => BadAnswer { question: :title, message }
+    :box_outside(_) | :pin_outside(_) => BadAnswer { question: :size, message }
+    :pin_out_of_proportion(_) => BadAnswer {
+      question: :ratio,
+      message: "Unpin this shape before you change its proportions.",
+    }
+  }
 }
 
 fn Form.name(self) -> Text { unicode.trim(@answer(:title)) }
@@ -82,6 +122,25 @@ fn Form.area(self) -> Rect {
 
   Dimensions { width, height } = @size()
   Rect { x, y, width, height }
+}
+
+fn Form.ratio(self) -> Ratio {
+  Dimensions { width, height } = read_dimensions(@answer(:ratio)) else fail BadAnswer {
+    question: :ratio,
+    message: "Give two whole numbers, as 16:9. For 1.91:1, write 191:100.",
+  }
+
+  Ratio { width, height }
+}
+
+fn Form.share(self) -> Share? {
+  if @answer(:share).is_blank() { return none }
+  share = read_share(@answer(:share)) else fail BadAnswer {
+    question: :share,
+    message: "Give percentages of the crop's width and height from 1 to 100, as 40x25.",
+  }
+
+  share
 }
 
 fn Form.answer(self, question: Question) -> Str {
@@ -106,4 +165,9 @@ fn read_dimensions(text: Str) -> Dimensions? {
 fn read_corner(text: Str) -> (Offset, Offset)? {
   (x, y) = try read_pair(text)
   (try Offset.of(x), try Offset.of(y))
+}
+
+fn read_share(text: Str) -> Share? {
+  (width, height) = try read_pair(text.replace("%", ""))
+  Share { width: try Percent.of(width), height: try Percent.of(height) }
 }

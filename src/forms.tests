@@ -13,3 +13,8 @@ test "the longest side is a billion pixels" {
   expect read_dimensions("1000000001x1") is none
   expect read_dimensions("1x99999999999999999999") is none
 }
+
+test "a headline takes from 1 to 100 percent each way" {
+  expect read_share("100% x 1%") == Share { width: 100, height: 1 }
+  expect read_share(each("101x10", "10x0", "40")) is none
+}

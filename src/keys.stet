@@ -29,6 +29,7 @@ fn press_while_browsing(edit state: App, key: Key) -> Bool {
     :char('e') => state.open_form()
     :char('m') => state.change_mark()
     :char('d') | :delete => state.delete()
+    :char('a') => state.mode = :answering(forms.new_shape_form(state.plan.shapes.size))
     :char('z') => state.mode = :answering(forms.photo_form())
     :char('q') => ui.quit()
     else => return false
@@ -72,20 +73,22 @@ pub fn hints(state: App) -> [List<Hint>; 2] {
     ]
   }
 
-  var selection: List<Hint> = [hint("←→", "shapes"), hint("↑↓", "boxes")]
+  [
+    [hint("←→", "shapes"), hint("↑↓", "boxes")] + selection_hints(state),
+    [hint("k x w", "draw box"), hint("a", "add shape"), hint("z", "photo size"), hint("q", "quit")],
+  ]
+}
+
+fn selection_hints(state: App) -> List<Hint> {
+  (change, delete) = (hint("e", "edit"), hint("d", "delete"))
   if state.focus == :boxes {
-    selection.append([
-      hint("Enter", "move"),
-      hint("e", "edit"),
-      hint("m", "mark"),
-      hint("d", "delete"),
-    ])
-  } else if state.selected_outcome() is some(outcome) and outcome != :photo_too_small {
-    selection.append([
-      hint("Enter", "crop by hand"),
-      hint("p", if outcome is :pinned(_) { "unpin" } else { "pin" }),
-    ])
+    return [hint("Enter", "move"), hint("m", "mark"), change, delete]
   }
 
-  [selection, [hint("k x w", "draw a box"), hint("z", "photo size"), hint("q", "quit")]]
+  outcome = state.selected_outcome() else return []
+  match outcome {
+    :suggested(_) | :blocked(_) => [hint("Enter", "crop by hand"), hint("p", "pin"), change, delete]
+    :pinned(_) => [hint("Enter", "crop by hand"), hint("p", "unpin"), change, delete]
+    :photo_too_small => [change, delete]
+  }
 }

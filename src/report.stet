@@ -4,7 +4,7 @@ import ./plan { Plan }
 import ./shapes { Framing, Outcome, Shape }
 
 pub fn on_shape(current: Plan, at: Size) -> Text {
-  shape = current.shapes.get(at) else return "There are no shapes."
+  shape = current.shapes.get(at) else return "There are no shapes. Press a to add one."
   match current.outcomes[at] {
     :suggested(framing) => "Suggested crop {framing.crop}. {on_headline(shape, framing)}"
     :pinned(framing) => "Pinned crop {framing.crop}. {on_headline(shape, framing)}"

@@ -148,3 +148,26 @@ test "a shape that's blocked can still be cropped by hand, but not one that's to
     .contains("Pinned crop 6000×2000")
   expect after_typing(["2x2\r", each("p", "\r")]).screen == after_typing(["2x2\r"]).screen
 }
+
+test "a new shape is selected, and scrolled into view" {
+  editor = after_typing(["6000x4000\r", "aLink card\t1200x630\r"])
+  expect editor.screen.contains("Shapes 2–4 of 4") and editor.screen.contains("Link card 1200:630")
+  expect editor.screen.contains("Suggested crop 6000×3150 at 0,425. No headline.")
+}
+
+test "a shape's headline can be made too large for any crop" {
+  editor = after_typing(["6000x4000\r", "k\r\r", left, "e\t\t{clear_field}90x90\r"])
+  expect editor.screen.contains("No room for the headline.")
+}
+
+test "a pinned shape keeps its pin when it's edited, so its proportions can't change" {
+  var editor = after_typing(["6000x4000\r", "p", "es\t{clear_field}4:1\r"])
+  expect editor.screen.contains("Unpin this shape before")
+  editor.press("{clear_field}6:2\r")
+  expect editor.screen.contains("Wide banners 6:2 pinned")
+}
+
+test "every shape can be deleted" {
+  editor = after_typing(["6000x4000\r", right, right, "dddd", "ep\r"])
+  expect editor.screen.contains("There are no shapes.") and editor.state.mode == :browsing
+}
