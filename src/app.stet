@@ -27,10 +27,13 @@ pub data App {
   shape_at: Size = 0,
   box_at: Size = 0,
   pace: Pace = :coarse,
+  // The plans that undo and redo go to, with the next one last.
+  past: List<Frozen<Plan>> = [],
+  undone: List<Frozen<Plan>> = [],
 }
 
 pub fn App.new() -> App {
-  App { plan: Plan.starter(usual_photo), mode: :answering(forms.photo_form()) }
+  App { plan: Plan.starter(usual_photo), mode: :answering(forms.first_photo_form()) }
 }
 
 // The plan that's on the screen.
@@ -59,9 +62,25 @@ pub fn App.select_box(edit self, by: Int) {
 // Moves a selection along a list, and stops at its ends.
 fn stepped(at: Size, by: Int, count: Size) -> Size { max(min(at + by, count - 1), 0) }
 
-// Every change to the plan comes through here.
+// Makes a change that can be undone.
 fn App.accept(edit self, take changed: Plan) {
-  @plan = changed
+  if changed != @plan {
+    @past.push(Frozen.of(replace(edit @plan, changed)))
+    @undone.clear()
+  }
+
+  @browse()
+}
+
+pub fn App.undo(edit self) {
+  earlier = @past.pop() else return
+  @undone.push(Frozen.of(replace(edit @plan, earlier.into_owned())))
+  @browse()
+}
+
+pub fn App.redo(edit self) {
+  later = @undone.pop() else return
+  @past.push(Frozen.of(replace(edit @plan, later.into_owned())))
   @browse()
 }
 
@@ -172,6 +191,14 @@ pub fn App.delete(edit self) {
 
 // Applies the form's answers and closes it. If one can't be used, nothing changes.
 pub fn App.submit(edit self, form: Form) {
-  @accept(form.applied_to(@plan))
-  if form.subject is :shape(at) { (@focus, @shape_at) = (:shapes, at) }
+  changed = form.applied_to(@plan)
+  match form.subject {
+    // There's no size before the first to go back to, and a new box is undone along with its name.
+    :first_photo | :box_name(_) => (@plan, @mode) = (changed, :browsing)
+    :photo | :box(_) => @accept(changed)
+    :shape(at) => {
+      (@focus, @shape_at) = (:shapes, at)
+      @accept(changed)
+    }
+  }
 }

@@ -17,7 +17,7 @@ pub table Question | label: Str    | hint: Str {
 pub data Field { question: Question, answer: Text = "" }
 
 // What a form describes. A number is the position of a box or a shape in the plan.
-pub type Subject = photo | box_name(Size) | box(Size) | shape(Size)
+pub type Subject = first_photo | photo | box_name(Size) | box(Size) | shape(Size)
 
 pub data Form { subject: Subject, title: Text, fields: List<Field>, problem: Text = "" }
 
@@ -31,6 +31,8 @@ pub fn photo_form() -> Form {
     fields: [Field { question: :size }],
   }
 }
+
+pub fn first_photo_form() -> Form { Form { ..photo_form(), subject: :first_photo } }
 
 pub fn box_name_form(at: Size) -> Form {
   Form {
@@ -78,7 +80,7 @@ pub fn shape_form(at: Size, shape: Shape) -> Form {
 // Returns the plan with these answers in it.
 pub fn Form.applied_to(self, current: Plan) -> Plan {
   match @subject {
-    :photo => current.with_photo(@size())
+    :first_photo | :photo => current.with_photo(@size())
     :box_name(_) if @name().is_empty() => current
     :box_name(at) => current.with_box(at, MarkedBox { ..current.boxes[at], name: @name() })
     :box(at) =>

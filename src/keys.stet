@@ -31,6 +31,8 @@ fn press_while_browsing(edit state: App, key: Key) -> Bool {
     :char('d') | :delete => state.delete()
     :char('a') => state.mode = :answering(forms.new_shape_form(state.plan.shapes.size))
     :char('z') => state.mode = :answering(forms.photo_form())
+    :char('u') => state.undo()
+    :char('r') => state.redo()
     :char('q') => ui.quit()
     else => return false
   }
@@ -75,7 +77,13 @@ pub fn hints(state: App) -> [List<Hint>; 2] {
 
   [
     [hint("←→", "shapes"), hint("↑↓", "boxes")] + selection_hints(state),
-    [hint("k x w", "draw box"), hint("a", "add shape"), hint("z", "photo size"), hint("q", "quit")],
+    [
+      hint("k x w", "draw box"),
+      hint("a", "add shape"),
+      hint("z", "photo size"),
+      hint("u r", "undo, redo"),
+      hint("q", "quit"),
+    ],
   ]
 }
 

@@ -11,7 +11,15 @@ import ./report
 import ./shapes { Outcome }
 
 const min_tile_columns = 26
-const first_box_advice = "Outline what matters.\n\nk  a thing to keep\nx  a thing to leave out\nw  one that may appear\n   only whole"
+
+const first_box_advice = """
+  Outline what matters.
+
+  k  a thing to keep
+  x  a thing to leave out
+  w  one that may appear
+     only whole
+  """
 
 // This runs several times for each key, so the state changes only inside a handler.
 pub fn show(edit state: App) {

@@ -1,4 +1,5 @@
 // A Session runs the view with no terminal.
+import random
 import ./geometry { Dimensions }
 import ./model { rect }
 
@@ -170,4 +171,90 @@ test "a pinned shape keeps its pin when it's edited, so its proportions can't ch
 test "every shape can be deleted" {
   editor = after_typing(["6000x4000\r", right, right, "dddd", "ep\r"])
   expect editor.screen.contains("There are no shapes.") and editor.state.mode == :browsing
+}
+
+test "each change is undone and redone in one step" {
+  var editor = after_typing(["6000x4000\r"]), plans = List<Plan>()
+  for keys in ["k{left}{left}\rTower\r", "m", "{left}\r{up}\r", "d", "z7000x5000\r"] {
+    plans.push(editor.state.plan)
+    editor.press(keys)
+  }
+
+  last = copy editor.state.plan
+  editor.press("e\r")  // This changes nothing, so it isn't a step.
+  for earlier in reverse plans {
+    editor.press("u")
+    expect editor.state.plan == earlier
+  }
+
+  editor.press("rrrrrr")
+  expect editor.state.plan == last
+}
+
+test "a change after an undo leaves nothing to redo" {
+  expect after_typing(["6000x4000\r", "dupr"]).state.plan.shapes.size == 3
+}
+
+test "undo doesn't go back to a size that the editor never gave" {
+  expect after_typing(["12x9\r", "u"]).screen.contains("12×9")
+}
+
+const wandering_keys: List<Text> = [
+  up,
+  down,
+  left,
+  right,
+  left.repeat(6),
+  up.repeat(4),
+  "\r",
+  "\r",
+  "\r",
+  "\r",
+  escape,
+  " ",
+  "f",
+  "k",
+  "x",
+  "w",
+  "m",
+  "p",
+  "d",
+  "u",
+  "r",
+  "e",
+  "aWide\t5:2\t50x50\r",
+  "z14x9\r",
+  "z9x12\r",
+]
+
+fn expect_rules_hold(current: Plan) {
+  for at, shape in current.shapes {
+    crops = model.working_crops(
+      current.photo,
+      shape.ratio,
+      if shape.pin is none { current.boxes } else { [] },
+    )
+    framing = current.outcomes[at].framing() else {
+      expect crops.is_empty()
+      continue
+    }
+
+    expect crops.has(framing.crop) and framing.crop == (shape.pin else framing.crop)
+    if framing.headline is some(spot) {
+      expect current.boxes.all(box => model.pixels_shown(box.area, spot) == 0)
+    }
+  }
+}
+
+test "the rules hold whatever is pressed, on a screen of any size" (
+  seed: u64,
+  columns: u8,
+  rows: u8,
+) {
+  var rng = random.new(seed), editor = after_typing(["12x9\r"])
+  editor.session.resize((columns / 2, rows / 4))
+  for _ in 0..40 {
+    editor.press(wandering_keys[rng.below(wandering_keys.size)])
+    expect_rules_hold(editor.state.shown())
+  }
 }
