@@ -1,19 +1,21 @@
 // Sizes and rectangles in whole pixels. (0, 0) is the photograph's top left corner.
 part proofs/geometry
 
+import json { Json }
+
 // Far larger than any photograph, and small enough that the product of two lengths fits in an Int.
 pub const max_length = 1_000_000_000
 
 pub type Length = Int where 1 <= it <= max_length
 pub type Offset = Int where 0 <= it <= max_length
 
-pub data Dimensions { width: Length, height: Length }
+pub data Dimensions is Json { width: Length, height: Length }
 
 pub Dimensions is Shown {
   fn text(self) -> Text { "{@width}×{@height}" }
 }
 
-pub data Rect { x: Offset, y: Offset, width: Length, height: Length }
+pub data Rect is Json { x: Offset, y: Offset, width: Length, height: Length }
 
 pub Rect is Shown {
   fn text(self) -> Text { "{@width}×{@height} at {@x},{@y}" }
@@ -71,7 +73,7 @@ pub fn Rect.joined_with(self, other: Rect) -> Rect {
 }
 
 // Proportions as the editor asked for them, such as 16:9 or 1200:630.
-pub data Ratio { width: Length, height: Length }
+pub data Ratio is Json { width: Length, height: Length }
 
 pub Ratio is Shown {
   fn text(self) -> Text { "{@width}:{@height}" }
