@@ -4,13 +4,14 @@ import ./forms { Form }
 import ./geometry { Dimensions, Rect }
 import ./placing { Direction, Pace }
 import ./plan { Plan }
+import ./plan_file { PlanFile }
 import ./search
 import ./shapes { Outcome, Shape }
 
 // What stands in for the photograph until the editor gives its size.
 const usual_photo = Dimensions { width: 6000, height: 4000 }
 
-pub type Mode = browsing | placing(Placing) | answering(Form)
+pub type Mode = browsing | placing(Placing) | answering(Form) | quitting
 
 // The arrow keys are moving or resizing the selected item. `draft` is the plan as it will be if the
 // editor accepts that.
@@ -21,8 +22,11 @@ pub type Focus = shapes | boxes
 
 // `shape_at` and `box_at` are the positions of the selected items, or 0 in an empty list.
 pub data App {
+  file: PlanFile,
   plan: Plan,
   mode: Mode,
+  // This is shown until the next key.
+  warning: Text = "",
   focus: Focus = :shapes,
   shape_at: Size = 0,
   box_at: Size = 0,
@@ -32,8 +36,27 @@ pub data App {
   undone: List<Frozen<Plan>> = [],
 }
 
-pub fn App.new() -> App {
-  App { plan: Plan.starter(usual_photo), mode: :answering(forms.first_photo_form()) }
+pub fn App.new(take file: PlanFile, take saved: Plan?) -> App {
+  if saved is some(current) { return App { file, plan: current, mode: :browsing } }
+  App { file, plan: Plan.starter(usual_photo), mode: :answering(forms.first_photo_form()) }
+}
+
+pub fn App.is_saved(self) -> Bool { @file.holds(@plan) }
+
+// Whether quitting now would lose something that the editor has entered.
+pub fn App.has_unsaved_work(self) -> Bool {
+  if @mode is :answering(form) and form.subject == :first_photo { return false }
+  not @file.holds(@shown())
+}
+
+pub fn App.save(edit self) {
+  @file.save(@plan) catch failure {
+    @warning = match failure {
+      :changed_elsewhere =>
+        "Not saved: someone else has changed the file. Save again to replace it."
+      :failed(reason) => "Not saved: {reason}"
+    }
+  }
 }
 
 // The plan that's on the screen.

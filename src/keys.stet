@@ -8,11 +8,21 @@ import ./placing
 // Returns whether the key meant anything.
 pub fn press(edit state: App, key: Key, mods: Mods) -> Bool {
   if mods != :plain { return false }
+  state.warning.clear()
   match state.mode {
     :browsing => press_while_browsing(edit state, key)
     :placing(_) => press_while_placing(edit state, key)
+    :quitting => press_while_quitting(edit state, key)
     :answering(_) => false
   }
+}
+
+// Ctrl-C works everywhere. It asks about unsaved work, and a second one quits without an answer.
+pub fn interrupt(edit state: App) -> Bool {
+  if state.mode == :quitting or not state.has_unsaved_work() { return false }
+  state.browse()
+  state.mode = :quitting
+  true
 }
 
 fn press_while_browsing(edit state: App, key: Key) -> Bool {
@@ -33,7 +43,8 @@ fn press_while_browsing(edit state: App, key: Key) -> Bool {
     :char('z') => state.mode = :answering(forms.photo_form())
     :char('u') => state.undo()
     :char('r') => state.redo()
-    :char('q') => ui.quit()
+    :char('s') => state.save()
+    :char('q') => if state.has_unsaved_work() { state.mode = :quitting } else { ui.quit() }
     else => return false
   }
 
@@ -56,12 +67,33 @@ fn press_while_placing(edit state: App, key: Key) -> Bool {
   true
 }
 
+fn press_while_quitting(edit state: App, key: Key) -> Bool {
+  match key {
+    :char('y') => {
+      state.save()
+      if state.is_saved() { ui.quit() } else { state.browse() }
+    }
+    :char('n') => ui.quit()
+    :escape => state.browse()
+    else => return false
+  }
+
+  true
+}
+
 pub data Hint { key: Text, action: Text }
 
 fn hint(key: Str, action: Str) -> Hint { Hint { key, action } }
 
 // Two lines of hints for the keys that work now.
 pub fn hints(state: App) -> [List<Hint>; 2] {
+  if state.mode == :quitting {
+    return [
+      [hint("y", "save and quit"), hint("n", "quit without saving"), hint("Esc", "carry on")],
+      [],
+    ]
+  }
+
   if state.mode is :placing(current) {
     (now, other) = if current.is_resizing { ("resize", "move") } else { ("move", "resize") }
     step = placing.step_size(state.plan.photo, state.pace)
@@ -80,8 +112,9 @@ pub fn hints(state: App) -> [List<Hint>; 2] {
     [
       hint("k x w", "draw box"),
       hint("a", "add shape"),
-      hint("z", "photo size"),
+      hint("z", "size"),
       hint("u r", "undo, redo"),
+      hint("s", "save"),
       hint("q", "quit"),
     ],
   ]

@@ -1,24 +1,32 @@
-// crops
+// crops FILE
 //
-// Finds the best crop of one photograph for each of several shapes.
+// Finds the best crop of one photograph for each of several shapes, and saves the coordinates in
+// FILE. If FILE is already there, the work carries on from it.
 import cli
 import io
 import screen_io { ScreenIo }
+import system
 import terminal
 import extra/term_ui as ui
 import ./app { App }
+import ./plan_file
 import ./view
 
-// Finds the best crop of a photograph for each banner and thumbnail shape.
-data Options is cli.Cli {}
+// Finds the best crop of a photograph for each shape, and saves the coordinates in FILE as JSON.
+data Options { file: cli.File }
+
+Options is cli.Cli { file as "FILE" }
 
 // How long the program has to finish after a signal such as SIGTERM.
 const time_to_stop = 5s
 
 // Takes over the terminal, runs the view until it ends, and then puts the terminal back.
-fn run_on_screen(edit app: App) -> ui.Ending {
+fn run_on_screen(edit state: App) -> ui.Ending {
+  // With the mouse off, coordinates can be selected and copied. With Alt off, a key that quickly
+  // follows Esc isn't lost.
+  options = ui.Options { uses_mouse: false, uses_alt: false }
   (ending, received) = terminal.full_screen(time_to_stop, screen => with ScreenIo = screen.io() {
-    ui.run(edit app, (edit draft, edit provider) => with ui.View = edit provider {
+    ui.run(edit state, options, (edit draft, edit provider) => with ui.View = edit provider {
       view.show(edit draft)
     })
   })
@@ -29,13 +37,16 @@ fn run_on_screen(edit app: App) -> ui.Ending {
 }
 
 fn main() -> u8 {
-  _ = cli.read<Options>("crops") catch e { return cli.report(e) }
-  var app = App.new()
-  ending = run_on_screen(edit app) catch e {
+  options = cli.read<Options>("crops") catch e { return cli.report(e) }
+  (file, saved) = plan_file.open(options.file.path()) catch e {
+    return io.report(1, "crops: {system.unquoted_line(e.reason)}")
+  }
+
+  var state = App.new(file, saved)
+  ending = run_on_screen(edit state) catch e {
     return io.report(1, "crops: can't use the terminal: {e}")
   }
 
-  // Save the user's work however it ended, but act on what they chose only after a quit.
   match ending {
     :quit => 0
     :interrupted => 130  // as a shell reports Ctrl-C

@@ -39,15 +39,31 @@ pub fn show(edit state: App) {
 
     shapes_panel(state, columns, rows)
     ui.text(report.on_shape(state.shown(), state.shape_at))
-    ui.label(state.selected_box().map(box => report.on_box(box)) else "")
+    status_line(state)
   })
 
+  ui.intercept_keys(event => event is :key(:char('c'), :ctrl) and keys.interrupt(edit state))
   for line in keys.hints(state) { hint_line(line) }
   if state.mode is :answering(form) {
     form_dialog(edit state, form)
   } else {
     ui.on_event(event => event is :key(key, mods) and keys.press(edit state, key, mods))
   }
+}
+
+fn status_line(state: App) {
+  alert = Style { ..ui.theme().error, bold: true }
+  if state.mode == :quitting {
+    return ui.text("Save {state.file.name()} before you quit?", style: alert)
+  }
+
+  if not state.warning.is_empty() { return ui.text(state.warning, style: alert) }
+
+  ui.row(gap: 2, () => {
+    ui.label(state.selected_box().map(box => report.on_box(box)) else "", width: :fill)
+    saving = if state.file.holds(state.shown()) { "Saved in" } else { "Not yet saved in" }
+    ui.label("{saving} {state.file.name()}", style: ui.theme().muted, width: :at_most(32))
+  })
 }
 
 fn hint_line(hints: [keys.Hint]) {

@@ -1,7 +1,11 @@
 // A Session runs the view with no terminal.
 import random
+import system { FakeDisk }
 import ./geometry { Dimensions }
 import ./model { rect }
+import ./plan_file { PlanFile }
+
+with Fs, Disk, FileInfo, FileControl = FakeDisk.new()
 
 const escape = "\x1b"
 const clear_field = "\x15"
@@ -14,7 +18,11 @@ type Editor { state: App, session: ui.Session, screen: Text = "" }
 
 // Starts the program on a new plan, and types each group of keys.
 fn after_typing(groups: [Str]) -> Editor {
-  var editor = Editor { state: App.new(), session: ui.Session.new((80, 24)) }
+  var editor = Editor {
+    state: App.new(PlanFile.new("campus.json"), none),
+    session: ui.Session.new((80, 24)),
+  }
+
   editor.press("")
   for keys in groups { editor.press(keys) }
   editor
@@ -197,6 +205,19 @@ test "a change after an undo leaves nothing to redo" {
 
 test "undo doesn't go back to a size that the editor never gave" {
   expect after_typing(["12x9\r", "u"]).screen.contains("12×9")
+}
+
+test "the screen says whether what it shows is saved" {
+  var editor = after_typing(["640x480\r"])
+  for (keys, status) in [
+    ("", "Not yet saved"),
+    ("s", "Saved in campus.json"),
+    ("p", "Not yet saved"),
+    ("u", "Saved in"),
+  ] {
+    editor.press(keys)
+    expect editor.screen.contains(status)
+  }
 }
 
 const wandering_keys: List<Text> = [

@@ -25,13 +25,14 @@ fn main() {
     input_permit: exec.any_input(),
   }
 
-  // To pass arguments, write "{program} ARG" in place of `program`.
-  :started(child) = exec.start(program, options) else panic("it didn't start")
+  :started(child) = exec.start("{program} campus.json", options) else panic("it didn't start")
   terminal = Exec.stream(child, :input) else panic("it has no terminal")
   var screen = tui.Pane.new(80, 24, 0)
   wait_for(terminal, edit screen, "How large")
   terminal.add("640x480\r".bytes)
   wait_for(terminal, edit screen, "640×480")
+  terminal.add("s".bytes)
+  wait_for(terminal, edit screen, "Saved in campus.json")
   terminal.add("q".bytes)
 
   // Read to the end, since it can't end while the terminal's buffer is full.

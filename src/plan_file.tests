@@ -1,0 +1,41 @@
+import sim
+import system { FakeDisk }
+import tasks
+import ./geometry { Dimensions }
+
+with Fs, Disk, FileInfo, FileControl = FakeDisk.new()
+
+fn square_plan(side: Int) -> Plan { Plan.starter(Dimensions { width: side, height: side }) }
+
+fn on_disk() -> Plan? { open("plan.json").1 }
+
+test "a file that someone else has changed is replaced only at the second try" {
+  var mine = PlanFile.new("plan.json"), theirs = PlanFile.new("plan.json")
+  theirs.save(square_plan(100))
+  expect mine.save(square_plan(200)) fails :changed_elsewhere
+  expect on_disk() == square_plan(100) and not mine.holds(square_plan(200))
+
+  mine.save(square_plan(200))
+  mine.save(square_plan(300))
+  expect on_disk() == square_plan(300) and mine.holds(square_plan(300))
+}
+
+test "of several editors who save at once, just one is told that it worked" {
+  winners = tasks
+    .map([100, 200, 300], side => {
+      var file = PlanFile.new("plan.json")
+      file.save(square_plan(side)) catch :changed_elsewhere { return 0 }
+      side
+    })
+    .filter(side => side > 0)
+  expect winners.size == 1 and on_disk() == square_plan(winners[0])
+}
+
+test "whatever fails during a save, the file has the old plan or the new one" {
+  var file = PlanFile.new("plan.json")
+  file.save(square_plan(100))
+  simulate(() => file.save(square_plan(200)) catch _ {})
+  Disk.restart(Sim.below(9))
+  expect on_disk() == square_plan(200)
+    or (on_disk() == square_plan(100) and not file.holds(square_plan(200)))
+}
