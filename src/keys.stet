@@ -2,7 +2,7 @@
 import extra/term_ui as ui
 import extra/tui { Key, Mods }
 import ./app { App }
-import ./forms
+import ./forms { Form }
 import ./placing
 
 // Returns whether the key meant anything.
@@ -87,6 +87,7 @@ fn hint(key: Str, action: Str) -> Hint { Hint { key, action } }
 
 // Two lines of hints for the keys that work now.
 pub fn hints(state: App) -> [List<Hint>; 2] {
+  if state.mode is :answering(_) { return [[], []] }
   if state.mode == :quitting {
     return [
       [hint("y", "save and quit"), hint("n", "quit without saving"), hint("Esc", "carry on")],
@@ -118,6 +119,15 @@ pub fn hints(state: App) -> [List<Hint>; 2] {
       hint("q", "quit"),
     ],
   ]
+}
+
+pub fn form_hints(form: Form) -> List<Hint> {
+  var all: List<Hint> = [hint("Enter", "accept"), hint("Esc", "cancel")]
+  if form.fields.size > 1 {
+    all.append([hint("Tab", "next field"), hint("Ctrl-U", "clear")])
+  }
+
+  all
 }
 
 fn selection_hints(state: App) -> List<Hint> {

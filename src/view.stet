@@ -38,7 +38,12 @@ pub fn show(edit state: App) {
     })
 
     shapes_panel(state, columns, rows)
-    ui.text(report.on_shape(state.shown(), state.shape_at))
+
+    // A long list of names mustn't crowd out the photograph. The list of boxes marks them all too.
+    ui.column(height: :at_most(max(rows / 5, 2)), () => {
+      ui.text(report.on_shape(state.shown(), state.shape_at))
+    })
+
     status_line(state)
   })
 
@@ -67,13 +72,11 @@ fn status_line(state: App) {
 }
 
 fn hint_line(hints: [keys.Hint]) {
-  runs = hints.flat_map(hint => {
-    pair: List<Run> = [
-      Run { text: hint.key, style: Style { bold: true } },
-      Run { text: " {hint.action}  ", style: ui.theme().muted },
-    ]
-    pair
-  })
+  var runs = List<Run>()
+  for hint in hints {
+    runs.push(Run { text: hint.key, style: Style { bold: true } })
+    runs.push(Run { text: " {hint.action}  ", style: ui.theme().muted })
+  }
 
   ui.styled_text(runs, wraps: false)
 }
@@ -170,7 +173,7 @@ fn form_dialog(edit state: App, take form: Form) {
     }
 
     ui.text(form.problem, style: ui.theme().error)
-    ui.label("Enter accept  Tab next field  Esc cancel", style: ui.theme().muted)
+    hint_line(keys.form_hints(form))
 
     state.mode = :answering(form)
     if ui.is_pressed(:escape) { state.browse() }

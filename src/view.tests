@@ -220,6 +220,19 @@ test "the screen says whether what it shows is saved" {
   }
 }
 
+test "a form shows only the keys that work in it" {
+  expect after_typing([]).screen.contains("Enter accept  Esc cancel")
+  expect not after_typing([]).screen.contains("q quit")
+    and not after_typing([]).screen.contains("Tab")
+  expect after_typing(["640x480\r", "a"]).screen.contains("Tab next field")
+}
+
+test "the photograph stays in view however many boxes are in the way" {
+  editor = after_typing(["6000x4000\r", "k\r\r", "x\r\r".repeat(60)])
+  expect editor.screen.contains("In the way: Box 1 (keep), Box 2 (leave out)")
+  expect editor.screen.contains("6000×4000") and editor.screen.contains("of 61")
+}
+
 const wandering_keys: List<Text> = [
   up,
   down,
