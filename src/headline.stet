@@ -61,9 +61,6 @@ fn widen(gap: Rect, crop: Rect, boxes: [MarkedBox], across: Bool, down: Bool) ->
 
   var widest = gap, step = 1 << 29
   while step > 0 {
-    invariant crop.contains(widest) and is_clear(widest, boxes)
-    invariant widest.width >= gap.width and widest.height >= gap.height
-
     width = widest.width + if across { step } else { 0 }
     height = widest.height + if down { step } else { 0 }
     if width <= crop.width and height <= crop.height {

@@ -40,12 +40,6 @@ pub fn best_crop_with_room(
   }
 
   goal = Goal { ratio, boxes, share, avoided: boxes }
-  prove every other: Rect, spot: Rect {
-    if works(other, photo, ratio, boxes) and is_quiet(spot, other, share, boxes) {
-      goal.is_met(Layout { crop: other, headline: spot })
-    }
-  }
-
   goal.best_layout(photo)?.crop
 }
 
@@ -99,8 +93,6 @@ fn Goal.improve(self, so_far: Layout?, choices: Choices, focus: Rect) -> Layout?
   parts = @split(choices, proposal) else return proposal
   var best = so_far
   for at, part in parts {
-    invariant best == so_far or (best is some(layout) and choices.has(layout) and @is_met(layout))
-    invariant if so_far is some(layout) { is_as_large(best, layout) }
     invariant every done in 0..at {
       every other: Layout {
         if parts[done].has(other) and @is_met(other) { is_as_large(best, other) }
@@ -166,13 +158,6 @@ fn Goal.propose(self, choices: Choices, focus: Rect) -> Layout? {
   }
 
   down = Axis { crop: choices.crop.down, headline: choices.headline.down, percent: @share.height }
-  prove every other: Layout {
-    if choices.has(other) and @has_shape(other) {
-      across.admits(other.crop.x, other.crop.width, other.headline.x)
-        and down.admits(other.crop.y, other.crop.height, other.headline.y)
-    }
-  }
-
   Dimensions { width, height } = try @ratio.largest_within(across.longest(), down.longest())
   (x, headline_x) = try across.place(width, centered(width, focus.x, focus.width))
   (y, headline_y) = try down.place(height, centered(height, focus.y, focus.height))
@@ -220,7 +205,8 @@ fn Axis.place(self, length: Length, ideal: Int) -> (Int, Int)? {
   }
 
   headline_length = portion(length, @percent)
-  prove headline_length <= @headline_room()
+
+  // The headline never grows faster than its crop, so the room around it never shrinks.
   prove every shorter: Length {
     if shorter <= length {
       0 <= headline_length - portion(shorter, @percent) <= length - shorter

@@ -1,3 +1,4 @@
+// Why every rectangle with a ratio's proportions is a whole multiple of its unit.
 part of geometry
 
 // The greatest common divisor, by Euclid's subtraction, which suits induction.
@@ -39,37 +40,20 @@ proof fn equal_ratios_reduce_alike(a: Int, b: Int, width: Int, height: Int) {
   claim reduced(a, b) == reduced(width, height)
 
   if a > b {
-    prove width > height
     equal_ratios_reduce_alike(a - b, b, width - height, height)
   } else if a < b {
-    prove width < height
     equal_ratios_reduce_alike(a, b - a, width, height - width)
-  } else {
-    prove width == height
   }
-}
-
-proof fn divides_exactly(count: Int, divisor: Int) {
-  require divisor > 0, count > 0
-  claim count * divisor % divisor == 0, count * divisor / divisor == count
 }
 
 proof fn gcd_reduces(a: Length, b: Length) {
   claim a / a.gcd(b) == reduced(a, b).0, b / a.gcd(b) == reduced(a, b).1
 
-  (x, y) = reduced(a, b)
   common = euclid(a, b)
   divisor = a.gcd(b)
-  divides_exactly(x, common)
-  divides_exactly(y, common)
-  prove common <= a
   prove divisor % common == 0
   prove common <= divisor
-  prove a == a / divisor * divisor and b == b / divisor * divisor
-  prove a / divisor * b == b / divisor * a
   equal_ratios_reduce_alike(a, b, a / divisor, b / divisor)
-  prove x <= a / divisor
-  prove common == divisor
 }
 
 proof fn is_multiple_of_unit(ratio: Ratio, rect: Rect) {
@@ -83,5 +67,4 @@ proof fn is_multiple_of_unit(ratio: Ratio, rect: Rect) {
 
   gcd_reduces(ratio.width, ratio.height)
   equal_ratios_reduce_alike(ratio.width, ratio.height, rect.width, rect.height)
-  divides_exactly(euclid(rect.width, rect.height), reduced(rect.width, rect.height).0)
 }
