@@ -23,6 +23,18 @@ pub fn MarkedBox.allows(self, crop: Rect) -> Bool {
     }
   }
 
+  // A crop that shows all of the box, or none, is refused only if the mark asks for the other.
+  claim if @mark != :leave_out and every x: Int, y: Int {
+    if @area.has_pixel(x, y) { crop.has_pixel(x, y) }
+  } {
+    result
+  }
+
+  claim if @mark != :keep
+      and every x: Int, y: Int { not (@area.has_pixel(x, y) and crop.has_pixel(x, y)) } {
+    result
+  }
+
   match @mark {
     :keep => crop.contains(@area)
     :leave_out => not crop.overlaps(@area)

@@ -125,6 +125,8 @@ pub fn Plan.with_shape(self, at: Size, shape: Shape) -> Plan {
 }
 
 pub fn Plan.without_shape(self, at: Size) -> Plan {
+  claim every other, shape in @shapes { other == at or result.shapes.has(shape) }
+
   Plan.new(@photo, @boxes, @shapes[..at] + @shapes[at + 1..]) catch _ {
     panic("the other shapes still fit")
   }

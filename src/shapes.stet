@@ -14,6 +14,12 @@ pub data Framing { crop: Rect, headline: Rect? }
 pub type Outcome = suggested(Framing) | pinned(Framing) | blocked(List<MarkedBox>) | photo_too_small
 
 pub fn Outcome.framing(self) -> Framing? {
+  claim if self is :suggested(framing) | :pinned(framing) {
+    result == framing
+  } else {
+    result is none
+  }
+
   match self {
     :suggested(framing) | :pinned(framing) => framing
     :blocked(_) | :photo_too_small => none
