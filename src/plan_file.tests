@@ -39,3 +39,21 @@ test "whatever fails during a save, the file has the old plan or the new one" {
   expect on_disk() == square_plan(200)
     or (on_disk() == square_plan(100) and not file.holds(square_plan(200)))
 }
+
+test "a file whose coordinates are out of date doesn't count as saved" {
+  io.save("plan.json", plan_json.encode(square_plan(100)).replace("100", "200"))
+  (file, some(current)) = open("plan.json") else panic("it's missing")
+  expect current == square_plan(200) and not file.holds(current)
+}
+
+test "only a missing file starts a new plan" {
+  expect on_disk() is none
+
+  io.make_folders("folder.json")
+  expect open("folder.json") fails Unreadable { .. }
+
+  io.save("plan.json", plan_json.encode(square_plan(100)).replace("Wide banner", ""))
+  expect on_disk() fails Unreadable {
+    reason: "plan.json isn't a valid plan: A name can't be blank.",
+  }
+}

@@ -233,6 +233,27 @@ test "the photograph stays in view however many boxes are in the way" {
   expect editor.screen.contains("6000×4000") and editor.screen.contains("of 61")
 }
 
+test "a box that isn't named gets a number that's free" {
+  editor = after_typing(["640x480\r", "w\r\r", "w\r\r", "{up}d", "w\r\r"])
+  expect editor.state.plan.boxes.map(box => box.name) == ["Box 2", "Box 3"]
+}
+
+test "f goes round the three steps" {
+  var editor = after_typing(["6000x4000\r", "k"])
+  for step in [10, 1, 100] {
+    editor.press("f")
+    expect editor.screen.contains("move by {step} px")
+  }
+}
+
+test "it warns before it saves over someone else's file" {
+  var editor = after_typing(["640x480\r"])
+  Fs.files["campus.json"] = copy "theirs".bytes
+  editor.press("qy")
+  expect editor.screen.contains("someone else has changed the file")
+  expect Fs.files["campus.json"] == "theirs" and not editor.session.has_quit()
+}
+
 const wandering_keys: List<Text> = [
   up,
   down,
