@@ -15,3 +15,17 @@ The spec is a short brief. These are the readings that the program follows until
 4. The headline's spot is inside its crop, and covers nothing that I outlined.
 5. A crop that I pinned stays where I put it.
 6. The coordinates that are saved are the ones that I saw, and a failed save or an unreadable file doesn't cost me my work.
+
+## Other rules
+- A new plan has three shapes: a 3:1 banner, a 1:1 tile and a 9:16 phone header, each with a headline. If the first question is dismissed, the photograph is 6000×4000.
+- Proportions are two whole numbers, and only their ratio counts. A 1200x630 shape may get a crop that's smaller than 1200 by 630.
+- A headline's size is a percentage of its crop's width and height, rounded up. It goes in the middle of the gap that leaves the widest margin around it.
+- A crop or a headline may touch a box's edge.
+- If several groups of boxes clash, groups are named until the boxes that are left allow a crop. A list that's too long for the screen is cut short there, but each of its boxes is marked in the list of boxes and named in the file.
+- Boxes have names that differ, and so do shapes. A box that isn't given one is called Box 1, Box 2 and so on.
+- A side of the photograph is from 1 to 1,000,000,000 pixels.
+- A new size for the photograph doesn't scale anything, and is refused if a box or a pinned crop wouldn't fit. A pinned shape has to be unpinned before its proportions change.
+- Nothing is written until the editor saves. `q` and Ctrl-C ask about unsaved work. A second Ctrl-C, a signal or closing the terminal drops it.
+- A file that isn't a valid plan is left alone, and the program exits with 1. Ctrl-C exits with 130.
+- When a file is opened, only its pinned crops are taken from it. The other coordinates are worked out again.
+- If someone else has changed the file since it was opened or saved, a save is refused once, and the next one replaces it.
