@@ -64,7 +64,18 @@ pub fn in_the_way(photo: Dimensions, ratio: Ratio, boxes: [MarkedBox]) -> List<M
     named.extend(conflict)
   }
 
-  boxes.filter(box => named.has(box))
+  // The boxes that are left allow a crop, so if all of them together don't, some were named.
+  prove if rule_out_every_crop(boxes, photo, ratio) { not named.is_empty() }
+  in_order = boxes.filter(box => named.has(box))
+
+  // Putting them in order loses none, so a crop that suited these would suit the named ones.
+  prove every crop: Rect {
+    if works(crop, photo, ratio, in_order) { works(crop, photo, ratio, named) }
+  } by {
+    prove every box in named { in_order.has(box) }
+  }
+
+  in_order
 }
 
 // Returns a conflict among these boxes, or none if they allow a crop.
