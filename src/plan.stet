@@ -18,6 +18,15 @@ pub type Plan {
     if shape.pin is some(crop) { @photo.bounds().contains(crop) and shape.ratio.matches(crop) }
   }
 
+pub spec fn Plan.is_made_of(self, photo: Dimensions, boxes: [MarkedBox], shapes: [Shape]) -> Bool {
+  @photo == photo and @boxes == boxes and @shapes == shapes
+}
+
+// The same items in the same order, but with `item` at this position, which may be a new last one.
+pub spec fn stored_at<T: Exact>(items: [T], at: Int, item: T) -> [T] {
+  if 0 <= at < items.size { items.with_item_at(at, item) } else { items + [item] }
+}
+
 // Why some parts don't make a plan. Each case has the name of the box or the shape.
 pub type Misfit =
   | blank_name
@@ -37,9 +46,7 @@ pub fn Misfit.message(self) -> Text {
 }
 
 pub fn Plan.new(photo: Dimensions, take boxes: List<MarkedBox>, take shapes: List<Shape>) -> Plan {
-  claim if succeeds {
-    result.photo == photo and result.boxes == old boxes and result.shapes == old shapes
-  }
+  claim if succeeds { result.is_made_of(photo, old boxes, old shapes) }
 
   check_names(boxes.map(box => box.name))
   check_names(shapes.map(shape => shape.name))
@@ -94,20 +101,24 @@ pub fn Plan.starter(photo: Dimensions) -> Plan {
 }
 
 pub fn Plan.with_photo(self, photo: Dimensions) -> Plan {
-  claim if succeeds { result.shapes == @shapes }
+  claim if succeeds { result.is_made_of(photo, @boxes, @shapes) }
 
   Plan.new(photo, copy @boxes, copy @shapes)
 }
 
 // Replaces a box, or adds one if `at` is the number of boxes.
 pub fn Plan.with_box(self, at: Size, box: MarkedBox) -> Plan {
-  claim if succeeds { result.shapes == @shapes }
+  require at <= @boxes.size
+  claim if succeeds {
+    result.is_made_of(@photo, stored_at(@boxes, at, box), @shapes)
+  }
 
   Plan.new(@photo, replaced(@boxes, at, box), @shapes)
 }
 
 pub fn Plan.without_box(self, at: Size) -> Plan {
-  claim result.shapes == @shapes
+  require at < @boxes.size
+  claim result.is_made_of(@photo, @boxes.without(at), @shapes)
 
   Plan.new(@photo, @boxes[..at] + @boxes[at + 1..], copy @shapes) catch _ {
     panic("the other boxes still fit")
@@ -116,16 +127,17 @@ pub fn Plan.without_box(self, at: Size) -> Plan {
 
 // Replaces a shape, or adds one if `at` is the number of shapes.
 pub fn Plan.with_shape(self, at: Size, shape: Shape) -> Plan {
+  require at <= @shapes.size
   claim if succeeds {
-    result.shapes[at] == shape
-      and every other in 0..@shapes.size { other == at or result.shapes[other] == @shapes[other] }
+    result.is_made_of(@photo, @boxes, stored_at(@shapes, at, shape))
   }
 
   Plan.new(@photo, @boxes, replaced(@shapes, at, shape))
 }
 
 pub fn Plan.without_shape(self, at: Size) -> Plan {
-  claim every other, shape in @shapes { other == at or result.shapes.has(shape) }
+  require at < @shapes.size
+  claim result.is_made_of(@photo, @boxes, @shapes.without(at))
 
   Plan.new(@photo, @boxes, @shapes[..at] + @shapes[at + 1..]) catch _ {
     panic("the other shapes still fit")
