@@ -13,10 +13,24 @@ pub type Plan {
 }
   claim @outcomes.size == @shapes.size
   claim every at in 0..@shapes.size { @shapes[at].is_served_by(@outcomes[at], @photo, @boxes) }
-  claim every box in @boxes { @photo.bounds().contains(box.area) }
-  claim every shape in @shapes {
-    if shape.pin is some(crop) { @photo.bounds().contains(crop) and shape.ratio.matches(crop) }
+  claim fit_together(@photo, @boxes, @shapes)
+
+// Whether these parts make a plan.
+pub spec fn fit_together(photo: Dimensions, boxes: [MarkedBox], shapes: [Shape]) -> Bool {
+  are_usable(boxes.map(box => box.name))
+    and are_usable(shapes.map(shape => shape.name))
+    and (every box in boxes { photo.bounds().contains(box.area) })
+    and every shape in shapes {
+      if shape.pin is some(crop) { photo.bounds().contains(crop) and shape.ratio.matches(crop) }
+    }
+}
+
+// No name is blank, and none is used twice.
+spec fn are_usable(names: [Text]) -> Bool {
+  every at, name in names {
+    not name.is_blank() and every earlier in 0..at { names[earlier] != name }
   }
+}
 
 pub spec fn Plan.is_made_of(self, photo: Dimensions, boxes: [MarkedBox], shapes: [Shape]) -> Bool {
   @photo == photo and @boxes == boxes and @shapes == shapes
@@ -46,6 +60,7 @@ pub fn Misfit.message(self) -> Text {
 }
 
 pub fn Plan.new(photo: Dimensions, take boxes: List<MarkedBox>, take shapes: List<Shape>) -> Plan {
+  claim succeeds == fit_together(photo, old boxes, old shapes)
   claim if succeeds { result.is_made_of(photo, old boxes, old shapes) }
 
   check_names(boxes.map(box => box.name))
@@ -66,6 +81,8 @@ pub fn Plan.new(photo: Dimensions, take boxes: List<MarkedBox>, take shapes: Lis
 
 // Messages and the saved file refer to boxes and shapes by name.
 fn check_names(names: [Text]) {
+  claim succeeds == are_usable(names)
+
   var seen = Set<Text>()
   for name in names {
     if name.is_blank() { fail Misfit.blank_name }
@@ -101,6 +118,7 @@ pub fn Plan.starter(photo: Dimensions) -> Plan {
 }
 
 pub fn Plan.with_photo(self, photo: Dimensions) -> Plan {
+  claim succeeds == fit_together(photo, @boxes, @shapes)
   claim if succeeds { result.is_made_of(photo, @boxes, @shapes) }
 
   Plan.new(photo, copy @boxes, copy @shapes)
@@ -109,6 +127,7 @@ pub fn Plan.with_photo(self, photo: Dimensions) -> Plan {
 // Replaces a box, or adds one if `at` is the number of boxes.
 pub fn Plan.with_box(self, at: Size, box: MarkedBox) -> Plan {
   require at <= @boxes.size
+  claim succeeds == fit_together(@photo, stored_at(@boxes, at, box), @shapes)
   claim if succeeds {
     result.is_made_of(@photo, stored_at(@boxes, at, box), @shapes)
   }
@@ -128,6 +147,7 @@ pub fn Plan.without_box(self, at: Size) -> Plan {
 // Replaces a shape, or adds one if `at` is the number of shapes.
 pub fn Plan.with_shape(self, at: Size, shape: Shape) -> Plan {
   require at <= @shapes.size
+  claim succeeds == fit_together(@photo, @boxes, stored_at(@shapes, at, shape))
   claim if succeeds {
     result.is_made_of(@photo, @boxes, stored_at(@shapes, at, shape))
   }
