@@ -27,7 +27,8 @@ pub spec fn is_in_a_conflict(
   }
 }
 
-spec fn works_except(
+// Whether this crop would work if the ignored boxes weren't there.
+pub spec fn works_except(
   crop: Rect,
   photo: Dimensions,
   ratio: Ratio,

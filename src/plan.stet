@@ -1,7 +1,8 @@
 // A photograph's size, its boxes and its shapes, with the outcome for each shape. A plan never
 // changes. An edit makes a new one through `Plan.new`, so an outcome can't be out of date.
-import ./boxes { MarkedBox }
-import ./geometry { Dimensions, Ratio }
+import ./blockers { works_except }
+import ./boxes { MarkedBox, works }
+import ./geometry { Dimensions, Ratio, Rect }
 import ./headline { Share }
 import ./shapes { Outcome, Shape }
 
@@ -193,6 +194,32 @@ pub proof fn no_crop_does_harm(plan: Plan, at: Size) {
         if box.area.has_pixel(x, y) and box.area.has_pixel(other_x, other_y) {
           framing.crop.has_pixel(x, y) == framing.crop.has_pixel(other_x, other_y)
         }
+      }
+    }
+  }
+}
+
+// The editor is never sent after a box that isn't there, or left with no crop once she has deleted
+// all the boxes that were named.
+pub proof fn deleting_what_is_named_gives_a_crop(before: Plan, after: Plan, at: Size) {
+  require at < before.shapes.size, after.photo == before.photo, after.shapes == before.shapes
+
+  claim if before.outcomes[at] is :blocked(named) {
+    every box in named { before.boxes.has(box) }
+  }
+
+  claim if before.outcomes[at] is :blocked(named)
+      and every box in after.boxes { before.boxes.has(box) and not named.has(box) } {
+    after.outcomes[at] is :suggested(_)
+  }
+
+  // A crop that works but for the named boxes works outright once they're gone.
+  ratio = before.shapes[at].ratio
+  if before.outcomes[at] is :blocked(gone)
+      and every box in after.boxes { before.boxes.has(box) and not gone.has(box) } {
+    prove every crop: Rect {
+      if works_except(crop, before.photo, ratio, before.boxes, gone) {
+        works(crop, after.photo, ratio, after.boxes)
       }
     }
   }

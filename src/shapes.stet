@@ -1,5 +1,5 @@
 // The shapes that the photograph has to serve as, and what becomes of each.
-import ./blockers { in_the_way, is_in_a_conflict, rule_out_every_crop }
+import ./blockers { in_the_way, is_in_a_conflict, rule_out_every_crop, works_except }
 import ./boxes { MarkedBox, works }
 import ./geometry { Dimensions, Ratio, Rect }
 import ./headline { Share, is_quiet, quiet_spot }
@@ -45,7 +45,8 @@ pub spec fn Shape.is_served_by(
       and not named.is_empty()
       and rule_out_every_crop(boxes, photo, @ratio)
       and rule_out_every_crop(named, photo, @ratio)
-      and every box in named { is_in_a_conflict(box, photo, @ratio, boxes) }
+      and (every box in named { is_in_a_conflict(box, photo, @ratio, boxes) })
+      and any crop: Rect { works_except(crop, photo, @ratio, boxes, named) }
     :photo_too_small => @pin is none and rule_out_every_crop([], photo, @ratio)
   }
 }

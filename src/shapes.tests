@@ -30,3 +30,10 @@ test "a box is blamed only if the photograph is large enough" {
   expect Shape { ..tile, ratio: Ratio { width: 6001, height: 2 } }.outcome(campus, [too_wide])
     == :photo_too_small
 }
+
+test "boxes are named until those that are left allow a crop" {
+  (west, east) = (box(:keep, 0, 0, 4001, 10), box(:keep, 1999, 3000, 4001, 10))
+  dean = box(:whole, 3000, 2000, 10, 10)
+  expect tile.outcome(campus, [west, dean, east]) == :blocked([west, east])
+  expect tile.outcome(campus, [dean]) is :suggested(_)
+}
