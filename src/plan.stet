@@ -197,6 +197,29 @@ pub proof fn no_crop_does_harm(plan: Plan, at: Size) {
       }
     }
   }
+
+  claim if plan.outcomes[at] is :suggested(framing) {
+    every box in plan.boxes {
+      every x: Int, y: Int {
+        if box.area.has_pixel(x, y) and box.mark != :whole {
+          framing.crop.has_pixel(x, y) == (box.mark == :keep)
+        }
+      }
+    }
+  }
+}
+
+// The fourth rule in NOTES.md, in pixels, for every headline that any plan has.
+pub proof fn no_headline_does_harm(plan: Plan, at: Size) {
+  require at < plan.shapes.size
+
+  claim if plan.outcomes[at].framing() is some(framing) and framing.headline is some(spot) {
+    every x: Int, y: Int {
+      if spot.has_pixel(x, y) {
+        framing.crop.has_pixel(x, y) and every box in plan.boxes { not box.area.has_pixel(x, y) }
+      }
+    }
+  }
 }
 
 // The editor is never sent after a box that isn't there, or left with no crop once she has deleted
