@@ -42,7 +42,7 @@ pub fn PlanFile.holds(self, current: Plan) -> Bool { @saved == current }
 // Replaces the file, whole or not at all. If someone else has changed it since it was last seen,
 // this fails, and the next call goes ahead.
 pub fn PlanFile.save(edit self, current: Plan) {
-  written = concat([plan_json.encode(current), "\n"])
+  written = plan_json.encode(current).into_bytes()
   var found: List<u8>? = none
   @saved = none
   io.update(@path, on_disk => {

@@ -21,17 +21,41 @@ data SavedShape {
   in_the_way: List<Text> = [],
 } where not pinned or crop is not none, "is pinned, but has no crop"
 
-pub fn encode(current: Plan) -> Text {
-  // Whoever reads the text gets the plan's own crops and headlines.
-  claim json.try_decode<SavedPlan>(result) is some(saved)
-    and saved.shapes.size == current.shapes.size
-    and every at, shape in saved.shapes {
-      shape.name == current.shapes[at].name
-        and shape.crop == current.outcomes[at].framing()?.crop
-        and shape.headline == current.outcomes[at].framing()?.headline
+// Whether this has the plan's photograph, its boxes and its shapes, pins included.
+spec fn SavedPlan.has_parts_of(self, current: Plan) -> Bool {
+  @photo == current.photo
+    and @boxes == current.boxes
+    and @shapes.size == current.shapes.size
+    and every at, shape in current.shapes {
+      @shapes[at].name == shape.name
+        and @shapes[at].ratio == shape.ratio
+        and @shapes[at].headline_percent == shape.headline
+        and @shapes[at].pinned == (shape.pin is not none)
+        and if shape.pin is some(crop) { @shapes[at].crop == crop }
     }
+}
 
-  json.pretty(json.encode(SavedPlan.of(current)))
+// Whether this has all of the plan: its parts, and what became of each shape.
+spec fn SavedPlan.has_all_of(self, current: Plan) -> Bool {
+  @has_parts_of(current) and every at, shape in @shapes { shape.tells(current.outcomes[at]) }
+}
+
+spec fn SavedShape.tells(self, outcome: Outcome) -> Bool {
+  match outcome {
+    :suggested(framing) | :pinned(framing) =>
+      @crop == framing.crop and @headline == framing.headline and @in_the_way.is_empty()
+    :blocked(named) =>
+      @crop is none and @headline is none and @in_the_way == named.map(box => box.name)
+    :photo_too_small => @crop is none and @headline is none and @in_the_way.is_empty()
+  }
+}
+
+// Returns the whole text of the file.
+pub fn encode(current: Plan) -> Text {
+  // Whoever reads the text gets all of the plan.
+  claim json.try_decode<SavedPlan>(result) is some(saved) and saved.has_all_of(current)
+
+  json.pretty(json.encode(SavedPlan.of(current))) + "\n"
 }
 
 // `is_up_to_date` is false if the file's coordinates aren't the plan's, as after an edit by hand.
