@@ -15,6 +15,8 @@ pub type Plan {
   claim @outcomes.size == @shapes.size
   claim every at in 0..@shapes.size { @shapes[at].is_served_by(@outcomes[at], @photo, @boxes) }
   claim fit_together(@photo, @boxes, @shapes)
+  // The outcomes depend on nothing else, so the same parts always make the same plan.
+  claim every at in 0..@shapes.size { @outcomes[at] == @shapes[at].outcome(@photo, @boxes) }
 
 // Whether these parts make a plan.
 pub spec fn fit_together(photo: Dimensions, boxes: [MarkedBox], shapes: [Shape]) -> Bool {

@@ -50,10 +50,20 @@ spec fn SavedShape.tells(self, outcome: Outcome) -> Bool {
   }
 }
 
+// Whether a file with these bytes has all of the plan.
+pub spec fn is_record_of(bytes: [u8], current: Plan) -> Bool {
+  any saved: SavedPlan { saved.is_meant_by(bytes) and saved.has_all_of(current) }
+}
+
+spec fn SavedPlan.is_meant_by(self, bytes: [u8]) -> Bool {
+  is_utf8(json.unmarked(bytes)) and json.means_as_saved(json.unmarked(bytes), self)
+}
+
 // Returns the whole text of the file.
 pub fn encode(current: Plan) -> Text {
   // Whoever reads the text gets all of the plan.
   claim json.try_decode<SavedPlan>(result) is some(saved) and saved.has_all_of(current)
+  claim is_record_of(result, current)
 
   json.pretty(json.encode(SavedPlan.of(current))) + "\n"
 }
@@ -62,6 +72,18 @@ pub fn encode(current: Plan) -> Text {
 pub data Decoded { plan: Plan, is_up_to_date: Bool }
 
 pub fn decode(bytes: [u8]) -> Decoded {
+  // Any file that's accepted, even one that was written by hand, keeps its boxes and its pins.
+  claim if succeeds {
+    any saved: SavedPlan { saved.is_meant_by(bytes) and saved.has_parts_of(result.plan) }
+  }
+
+  claim if succeeds { result.is_up_to_date == is_record_of(bytes, result.plan) }
+
+  // A plan that was saved is always accepted, and comes back as it was.
+  claim every original: Plan {
+    if is_record_of(bytes, original) { succeeds and result.plan == original }
+  }
+
   saved = json.decode_saved<SavedPlan>(bytes)
   current = Plan.new(saved.photo, saved.boxes, saved.shapes.map(each => each.shape()))
   Decoded { plan: current, is_up_to_date: SavedPlan.of(current) == saved }
@@ -96,5 +118,12 @@ fn SavedShape.shape(self) -> Shape {
     ratio: @ratio,
     headline: @headline_percent,
     pin: if @pinned { @crop } else { none },
+  }
+}
+
+// Saving a plan and opening it again changes nothing: no box, no pin and no suggested crop.
+pub proof fn reopening_changes_nothing(original: Plan) {
+  claim if encode(original) returns text and decode(text) returns reopened {
+    reopened.plan == original and reopened.is_up_to_date
   }
 }
