@@ -2,11 +2,12 @@
 import io
 import json
 import ./plan { Misfit, Plan }
-import ./plan_json
+import ./plan_json { is_record_of }
 
 // `contents` is what the file held when it was last seen, or none if it was missing. `saved` is the
 // plan whose coordinates it holds.
 pub type PlanFile { path: Path, contents: List<u8>? = none, saved: Plan? = none }
+  claim if @saved is some(current) { @contents is some(bytes) and is_record_of(bytes, current) }
 
 pub data Unreadable { reason: Text }
 
@@ -17,6 +18,23 @@ pub fn PlanFile.new(path: Path) -> PlanFile { PlanFile { path } }
 
 // Returns the file, and its plan unless it's missing.
 pub fn open(path: Path) -> (PlanFile, Plan?) {
+  claim never uses files except [files.read]
+
+  // Only a missing file starts a new plan, which a save would then write over it.
+  claim if succeeds and result.1 is none {
+    any io.read(from, _) failed e { from == path and e.reason is :missing }
+  }
+
+  claim if succeeds and result.1 is some(opened) {
+    any io.read(from, _) returned bytes {
+      from == path and result.0.contents == bytes and every original: Plan {
+        if is_record_of(bytes, original) { opened == original }
+      }
+    }
+  }
+
+  claim if succeeds { result.0.path == path }
+
   contents = io.read(path) catch e {
     if e.reason is :missing { return (PlanFile.new(path), none) }
     fail Unreadable { reason: "{e.unquoted()}" }
@@ -42,16 +60,37 @@ pub fn PlanFile.holds(self, current: Plan) -> Bool { @saved == current }
 // Replaces the file, whole or not at all. If someone else has changed it since it was last seen,
 // this fails, and the next call goes ahead.
 pub fn PlanFile.save(edit self, current: Plan) {
+  // All that's ever written is the whole of this plan.
+  claim before PlanFile.replace_with(_, written) { is_record_of(written, current) }
+  claim never uses files except [PlanFile.replace_with]
+
+  // The plan counts as saved just if the write worked.
+  claim succeeds == PlanFile.replace_with returned _
+  claim succeeds == @holds(current)
+
   written = plan_json.encode(current).into_bytes()
-  var found: List<u8>? = none
   @saved = none
+  @replace_with(written)
+  (@contents, @saved) = (written, current)
+}
+
+fn PlanFile.replace_with(edit self, written: [u8]) {
+  proved require @saved is none
+  claim never uses files except [io.update]
+  claim before io.update(path, _, _, _) { path == old @path }
+  claim if succeeds { io.update returned _ }
+  claim @path == old @path and @saved is none
+
+  var found: List<u8>? = none
   io.update(@path, on_disk => {
+    claim if succeeds { result == written }
+
     found = on_disk.map(bytes => copy bytes)
     if found is some(bytes) and found != @contents and bytes != written {
       fail SaveFailure.changed_elsewhere
     }
 
-    written
+    copy written
   }) catch e {
     match e {
       SaveFailure(failure) => {
@@ -61,6 +100,4 @@ pub fn PlanFile.save(edit self, current: Plan) {
       io.Error(error) => fail SaveFailure.failed("{error.unquoted()}")
     }
   }
-
-  (@contents, @saved) = (written, current)
 }

@@ -40,6 +40,25 @@ test "whatever fails during a save, the file has the old plan or the new one" {
     or (on_disk() == square_plan(100) and not file.holds(square_plan(200)))
 }
 
+test "a save that failed can be tried again" {
+  var file = PlanFile.new("plan.json")
+  file.save(square_plan(100))
+  simulate(() => file.save(square_plan(200)) catch _ {})
+  file.save(square_plan(200))
+  Disk.restart(Sim.below(9))
+  expect on_disk() == square_plan(200)
+}
+
+test "each change by someone else gets its own refusal" {
+  var mine = PlanFile.new("plan.json")
+  mine.save(square_plan(100))
+  for theirs in ["first", "second"] {
+    io.save("plan.json", theirs)
+    expect mine.save(square_plan(100)) fails :changed_elsewhere
+    expect io.read_text("plan.json") == theirs and not mine.holds(square_plan(100))
+  }
+}
+
 test "a file whose coordinates are out of date doesn't count as saved" {
   io.save("plan.json", plan_json.encode(square_plan(100)).replace("100", "200"))
   (file, some(current)) = open("plan.json") else panic("it's missing")
