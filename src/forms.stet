@@ -79,6 +79,27 @@ pub fn shape_form(at: Size, shape: Shape) -> Form {
 
 // Returns the plan with these answers in it.
 pub fn Form.applied_to(self, current: Plan) -> Plan {
+  // No form moves, adds or drops a pin.
+  claim if succeeds { result.keeps_pins_of(current) }
+
+  // A form stores what was typed, and changes nothing but its subject.
+  claim if succeeds {
+    match @subject {
+      :first_photo | :photo => result.is_made_of(@size(), current.boxes, current.shapes)
+      :box_name(_) if @name().is_empty() => result == current
+      :box_name(at) => result.differs_only_in_box(current, at)
+        and result.boxes[at] == MarkedBox { ..current.boxes[at], name: @name() }
+      :box(at) => result.differs_only_in_box(current, at)
+        and result.boxes[at].name == @name()
+        and result.boxes[at].area == @area()
+        and result.boxes[at].mark == current.boxes[at].mark
+      :shape(at) => result.differs_only_in_shape(current, at)
+        and result.shapes[at].name == @name()
+        and result.shapes[at].ratio == @ratio()
+        and result.shapes[at].headline == @share()
+    }
+  }
+
   match @subject {
     :first_photo | :photo => current.with_photo(@size())
     :box_name(_) if @name().is_empty() => current

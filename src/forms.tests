@@ -18,3 +18,19 @@ test "a headline takes from 1 to 100 percent each way" {
   expect read_share("100% x 1%") == Share { width: 100, height: 1 }
   expect read_share(each("101x10", "10x0", "40")) is none
 }
+
+test "a form that's accepted as it was opened changes nothing" (
+  area: Rect,
+  ratio: Ratio,
+  headline: Share?,
+  mark: boxes.Mark,
+) {
+  photo = Dimensions { width: max_length, height: max_length }
+  if not photo.bounds().contains(area) { return }
+
+  box = MarkedBox { name: "Clock tower", mark, area }
+  shape = Shape { name: "Card", ratio, headline, pin: ratio.unit().bounds() }
+  current = Plan.new(photo, [box], [shape])
+  expect box_form(0, box).applied_to(current) == current
+  expect shape_form(0, shape).applied_to(current) == current
+}

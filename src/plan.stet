@@ -39,6 +39,24 @@ pub spec fn Plan.is_made_of(self, photo: Dimensions, boxes: [MarkedBox], shapes:
   @photo == photo and @boxes == boxes and @shapes == shapes
 }
 
+// Every shape is still there, with the pin that it had or with none, and a new shape has none.
+pub spec fn Plan.keeps_pins_of(self, earlier: Plan) -> Bool {
+  @shapes.size >= earlier.shapes.size
+    and every at, shape in @shapes { shape.pin == earlier.shapes.get(at)?.pin }
+}
+
+// Whether all is as it was, but for the box at this position, which may be a new last one.
+pub spec fn Plan.differs_only_in_box(self, earlier: Plan, at: Int) -> Bool {
+  @boxes.get(at) is some(box)
+    and @is_made_of(earlier.photo, stored_at(earlier.boxes, at, box), earlier.shapes)
+}
+
+// The same for a shape.
+pub spec fn Plan.differs_only_in_shape(self, earlier: Plan, at: Int) -> Bool {
+  @shapes.get(at) is some(shape)
+    and @is_made_of(earlier.photo, earlier.boxes, stored_at(earlier.shapes, at, shape))
+}
+
 // The same items in the same order, but with `item` at this position, which may be a new last one.
 pub spec fn stored_at<T: Exact>(items: [T], at: Int, item: T) -> [T] {
   if 0 <= at < items.size { items.with_item_at(at, item) } else { items + [item] }
