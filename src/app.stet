@@ -21,16 +21,16 @@ pub data Placing { draft: Plan, is_resizing: Bool = false }
 pub type Focus = shapes | boxes
 
 // `shape_at` and `box_at` are the positions of the selected items, or 0 in an empty list.
-pub data App {
-  file: PlanFile,
-  plan: Plan,
-  mode: Mode,
+pub type App {
+  pub readonly file: PlanFile,
+  pub readonly plan: Plan,
+  pub readonly mode: Mode,
   // This is shown until the next key.
-  warning: Text = "",
-  focus: Focus = :shapes,
-  shape_at: Size = 0,
-  box_at: Size = 0,
-  pace: Pace = :coarse,
+  pub warning: Text = "",
+  pub readonly focus: Focus = :shapes,
+  pub readonly shape_at: Size = 0,
+  pub readonly box_at: Size = 0,
+  pub pace: Pace = :coarse,
   // The plans that undo and redo go to, with the next one last.
   past: List<Frozen<Plan>> = [],
   undone: List<Frozen<Plan>> = [],
@@ -113,6 +113,13 @@ pub fn App.browse(edit self) {
   @shape_at = stepped(@shape_at, 0, @plan.shapes.size)
   @box_at = stepped(@box_at, 0, @plan.boxes.size)
   if @plan.boxes.is_empty() { @focus = :shapes }
+}
+
+pub fn App.show_form(edit self, take form: Form) { @mode = :answering(form) }
+
+pub fn App.ask_to_quit(edit self) {
+  @browse()
+  @mode = :quitting
 }
 
 pub fn App.draw_box(edit self, mark: Mark) {

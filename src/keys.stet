@@ -20,8 +20,7 @@ pub fn press(edit state: App, key: Key, mods: Mods) -> Bool {
 // Ctrl-C works everywhere. It asks about unsaved work, and a second one quits without an answer.
 pub fn interrupt(edit state: App) -> Bool {
   if state.mode == :quitting or not state.has_unsaved_work() { return false }
-  state.browse()
-  state.mode = :quitting
+  state.ask_to_quit()
   true
 }
 
@@ -39,12 +38,12 @@ fn press_while_browsing(edit state: App, key: Key) -> Bool {
     :char('e') => state.open_form()
     :char('m') => state.change_mark()
     :char('d') | :delete => state.delete()
-    :char('a') => state.mode = :answering(forms.new_shape_form(state.plan.shapes.size))
-    :char('z') => state.mode = :answering(forms.photo_form())
+    :char('a') => state.show_form(forms.new_shape_form(state.plan.shapes.size))
+    :char('z') => state.show_form(forms.photo_form())
     :char('u') => state.undo()
     :char('r') => state.redo()
     :char('s') => state.save()
-    :char('q') => if state.has_unsaved_work() { state.mode = :quitting } else { ui.quit() }
+    :char('q') => if state.has_unsaved_work() { state.ask_to_quit() } else { ui.quit() }
     else => return false
   }
 

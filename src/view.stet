@@ -175,7 +175,7 @@ fn form_dialog(edit state: App, take form: Form) {
     ui.text(form.problem, style: ui.theme().error)
     hint_line(keys.form_hints(form))
 
-    state.mode = :answering(form)
+    state.show_form(form)
     if ui.is_pressed(:escape) { state.browse() }
     if is_submitted {
       state.submit(form) catch e {
@@ -184,7 +184,7 @@ fn form_dialog(edit state: App, take form: Form) {
           plan.Misfit(misfit) => forms.blame(misfit)
         }
 
-        state.mode = :answering(Form { ..form, problem: bad.message })
+        state.show_form(Form { ..form, problem: bad.message })
         ui.focus(bad.question.name)
       }
     }
