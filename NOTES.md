@@ -25,7 +25,7 @@ The spec is a short brief. These are the readings that the program follows until
 - Boxes have names that differ, and so do shapes. A box that isn't given one is called Box 1, Box 2 and so on.
 - A side of the photograph is from 1 to 1,000,000,000 pixels.
 - A new size for the photograph doesn't scale anything, and is refused if a box or a pinned crop wouldn't fit. A pinned shape has to be unpinned before its proportions change.
-- Nothing is written until the editor saves. `q` and Ctrl-C ask about unsaved work. A second Ctrl-C, a signal or closing the terminal drops it.
+- Nothing is written until the editor saves. `q` and Ctrl-C ask about unsaved work. A second Ctrl-C, a signal or closing the terminal drops it. Before Ctrl-C asks, it accepts a box or a crop that's being placed, as a step that can be undone.
 - A file that isn't a valid plan is left alone, and the program exits with 1. Ctrl-C exits with 130.
 - When a file is opened, only its pinned crops are taken from it. The other coordinates are worked out again.
 - If someone else has changed the file since it was opened or saved, a save is refused once, and the next one replaces it.

@@ -20,6 +20,9 @@ pub fn press(edit state: App, key: Key, mods: Mods) -> Bool {
 // Ctrl-C works everywhere. It asks about unsaved work, and a second one quits without an answer.
 pub fn interrupt(edit state: App) -> Bool {
   if state.mode == :quitting or not state.has_unsaved_work() { return false }
+
+  // A placement counts as unsaved work, so it has to be there for the answer to save.
+  if state.mode is :placing(_) { state.finish_placing() }
   state.ask_to_quit()
   true
 }

@@ -55,6 +55,13 @@ test "Ctrl-C isn't a success, and asks once about unsaved work" {
   expect run_typing("640x480\rz\x03\x03") == 130 and Stdout.out.contains("before you quit?")
 }
 
+test "Ctrl-C asks about a crop that's being placed, and yes saves it" {
+  _ = run_typing("640x480\rsq")
+  suggested = saved_plan().outcomes[0].framing()?.crop
+  expect run_typing("\r\x03y") == 0
+  expect suggested is not none and saved_plan().shapes[0].pin == suggested
+}
+
 test "the terminal is put back after SIGTERM" {
   run_as_written()
   Signals.after(1s, :term)

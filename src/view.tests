@@ -246,6 +246,13 @@ test "f goes round the three steps" {
   }
 }
 
+test "Ctrl-C doesn't drop a box that's being placed, and one undo does" {
+  var editor = after_typing(["6000x4000\r", "s", "k", left, "\x03", escape])
+  expect editor.screen.contains("Box 1 (keep) is 1000×1000 at 2400,1500.")
+  editor.press("u")
+  expect editor.state.plan.boxes.is_empty() and editor.screen.contains("Saved in")
+}
+
 test "it warns before it saves over someone else's file" {
   var editor = after_typing(["640x480\r"])
   Fs.files["campus.json"] = copy "theirs".bytes
