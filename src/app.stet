@@ -35,8 +35,34 @@ pub type App {
   past: List<Frozen<Plan>> = [],
   undone: List<Frozen<Plan>> = [],
 }
+  // A placement changes the selected box, or the selected shape's pin, and nothing else.
+  claim if @mode is :placing(current) {
+    match @focus {
+      :boxes => current.draft == @plan or current.draft.differs_only_in_box(@plan, @box_at)
+      :shapes => current.draft.differs_only_in_pin(@plan, @shape_at)
+    }
+  }
+
+  // Only these can move a pin, and each has claims that say how.
+  claim every pub method except [toggle_pin, finish_placing, delete, undo, redo] {
+    @plan.keeps_pins_of(old @plan)
+  }
+
+  // Only these can take a box away.
+  claim every pub method except [delete, undo, redo] { @plan.boxes.size >= old @plan.boxes.size }
+
+  // Each change can be undone. A form's two exceptions are in `submit`.
+  claim every pub method except [submit, undo] {
+    (@plan == old @plan and @past == old @past) or is_pushed(old @plan, old @past, @past)
+  }
+
+spec fn is_pushed(item: Plan, before: [Frozen<Plan>], after: [Frozen<Plan>]) -> Bool {
+  after.size == before.size + 1 and before.is_prefix_of(after) and after[before.size] == item
+}
 
 pub fn App.new(take file: PlanFile, take saved: Plan?) -> App {
+  claim if old saved is some(current) { result.plan == current }
+
   if saved is some(current) { return App { file, plan: current, mode: :browsing } }
   App { file, plan: Plan.starter(usual_photo), mode: :answering(forms.first_photo_form()) }
 }
@@ -66,17 +92,23 @@ pub fn App.shown(self) -> read Plan {
 
 pub fn App.selected_outcome(self) -> Outcome? { @shown().outcomes.get(@shape_at) }
 
+spec fn App.selected_crop(self) -> Rect? { @selected_outcome()?.framing()?.crop }
+
 pub fn App.selected_box(self) -> MarkedBox? {
   if @focus == :boxes { @shown().boxes[@box_at] } else { none }
 }
 
 pub fn App.select_shape(edit self, by: Int) {
+  proved require @mode is :browsing
+
   @focus = :shapes
   @shape_at = stepped(@shape_at, by, @plan.shapes.size)
 }
 
 // The first key only takes the focus to the boxes, since none was highlighted before it.
 pub fn App.select_box(edit self, by: Int) {
+  proved require @mode is :browsing
+
   if @plan.boxes.is_empty() { return }
   if @focus == :boxes { @box_at = stepped(@box_at, by, @plan.boxes.size) }
   @focus = :boxes
@@ -87,6 +119,7 @@ fn stepped(at: Size, by: Int, count: Size) -> Size { max(min(at + by, count - 1)
 
 // Makes a change that can be undone.
 fn App.accept(edit self, take changed: Plan) {
+  @mode = :browsing
   if changed != @plan {
     @past.push(Frozen.of(replace(edit @plan, changed)))
     @undone.clear()
@@ -96,12 +129,22 @@ fn App.accept(edit self, take changed: Plan) {
 }
 
 pub fn App.undo(edit self) {
+  proved require @mode is :browsing
+  claim if (old @past).last() is some(earlier) {
+    @plan == earlier and @past == (old @past)[..old @past.size - 1] and @undone.last() == old @plan
+  } else {
+    @plan == old @plan
+  }
+
   earlier = @past.pop() else return
   @undone.push(Frozen.of(replace(edit @plan, earlier.into_owned())))
   @browse()
 }
 
 pub fn App.redo(edit self) {
+  proved require @mode is :browsing
+  claim if (old @undone).last() is some(later) { @plan == later } else { @plan == old @plan }
+
   later = @undone.pop() else return
   @past.push(Frozen.of(replace(edit @plan, later.into_owned())))
   @browse()
@@ -123,6 +166,8 @@ pub fn App.ask_to_quit(edit self) {
 }
 
 pub fn App.draw_box(edit self, mark: Mark) {
+  proved require @mode is :browsing
+
   box = MarkedBox { name: @plan.unused_box_name(), mark, area: placing.new_box_area(@plan.photo) }
   (@focus, @box_at) = (:boxes, @plan.boxes.size)
   draft = @plan.with_box(@box_at, box) catch _ { panic("a new box always fits") }
@@ -131,6 +176,13 @@ pub fn App.draw_box(edit self, mark: Mark) {
 
 // Placing a shape's crop pins it.
 pub fn App.start_placing(edit self) {
+  proved require @mode is :browsing
+
+  // The placement starts from the crop that's on the screen.
+  claim if @focus == :shapes and old @selected_crop() is some(crop) {
+    @shown().shapes[@shape_at].pin == crop
+  }
+
   draft = match @focus {
     :boxes => copy @plan
     :shapes => @with_pin(@crop_to_pin() else return)
@@ -140,6 +192,16 @@ pub fn App.start_placing(edit self) {
 }
 
 pub fn App.toggle_pin(edit self) {
+  proved require @mode is :browsing
+  claim @plan == old @plan or @plan.differs_only_in_pin(old @plan, old @shape_at)
+
+  // The crop is pinned just where it was on the screen.
+  claim match old @selected_outcome() {
+    some(:suggested(framing)) => @plan.shapes[old @shape_at].pin == framing.crop
+    some(:pinned(_)) => @plan.shapes[old @shape_at].pin is none
+    else => true
+  }
+
   shape = @plan.shapes.get(@shape_at) else return
   @accept(if shape.pin is none { @with_pin(@crop_to_pin() else return) } else { @with_pin(none) })
 }
@@ -192,6 +254,8 @@ pub fn App.toggle_resizing(edit self) {
 }
 
 pub fn App.finish_placing(edit self) {
+  claim @plan == old @shown()
+
   is_new_box = @shown().boxes.size > @plan.boxes.size
   @accept(copy @shown())
   if is_new_box { @mode = :answering(forms.box_name_form(@box_at)) }
@@ -205,6 +269,8 @@ pub fn App.open_form(edit self) {
 }
 
 pub fn App.change_mark(edit self) {
+  proved require @mode is :browsing
+
   box = @selected_box() else return
   mark = Mark.all[(Int(box.mark) + 1) % Mark.all.size]
   @accept(@plan.with_box(@box_at, MarkedBox { ..box, mark }) catch _ {
@@ -212,7 +278,19 @@ pub fn App.change_mark(edit self) {
   })
 }
 
+pub spec fn App.has_lost_just_its_selection_in(self, later: Plan) -> Bool {
+  match @focus {
+    :boxes => @box_at < @plan.boxes.size
+      and later.is_made_of(@plan.photo, @plan.boxes.without(@box_at), @plan.shapes)
+    :shapes if @plan.shapes.is_empty() => later == @plan
+    :shapes => @shape_at < @plan.shapes.size
+      and later.is_made_of(@plan.photo, @plan.boxes, @plan.shapes.without(@shape_at))
+  }
+}
+
 pub fn App.delete(edit self) {
+  claim (old self).has_lost_just_its_selection_in(@plan)
+
   match @focus {
     :boxes => @accept(@plan.without_box(@box_at))
     :shapes => if not @plan.shapes.is_empty() { @accept(@plan.without_shape(@shape_at)) }
@@ -221,10 +299,16 @@ pub fn App.delete(edit self) {
 
 // Applies the form's answers and closes it. If one can't be used, nothing changes.
 pub fn App.submit(edit self, form: Form) {
+  claim if succeeds { @plan == form.applied_to(old @plan) } else { @plan == old @plan }
+  claim form.subject is :first_photo | :box_name(_)
+    or @plan == old @plan
+    or is_pushed(old @plan, old @past, @past)
+
   changed = form.applied_to(@plan)
+  @mode = :browsing
   match form.subject {
     // There's no size before the first to go back to, and a new box is undone along with its name.
-    :first_photo | :box_name(_) => (@plan, @mode) = (changed, :browsing)
+    :first_photo | :box_name(_) => @plan = changed
     :photo | :box(_) => @accept(changed)
     :shape(at) => {
       (@focus, @shape_at) = (:shapes, at)

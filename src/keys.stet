@@ -28,6 +28,8 @@ pub fn interrupt(edit state: App) -> Bool {
 }
 
 fn press_while_browsing(edit state: App, key: Key) -> Bool {
+  proved require state.mode is :browsing
+
   match key {
     :left => state.select_shape(-1)
     :right => state.select_shape(1)

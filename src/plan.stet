@@ -57,6 +57,13 @@ pub spec fn Plan.differs_only_in_shape(self, earlier: Plan, at: Int) -> Bool {
     and @is_made_of(earlier.photo, earlier.boxes, stored_at(earlier.shapes, at, shape))
 }
 
+// The same for a shape's pin.
+pub spec fn Plan.differs_only_in_pin(self, earlier: Plan, at: Int) -> Bool {
+  @differs_only_in_shape(earlier, at)
+    and earlier.shapes.get(at) is some(shape)
+    and @shapes[at] == Shape { ..shape, pin: @shapes[at].pin }
+}
+
 // The same items in the same order, but with `item` at this position, which may be a new last one.
 pub spec fn stored_at<T: Exact>(items: [T], at: Int, item: T) -> [T] {
   if 0 <= at < items.size { items.with_item_at(at, item) } else { items + [item] }
