@@ -7,6 +7,32 @@ import ./placing
 
 // Returns whether the key meant anything.
 pub fn press(edit state: App, key: Key, mods: Mods) -> Bool {
+  spec before = old state
+
+  // A pin stays where it is, unless the key is one that asks for it to change.
+  claim state.plan.keeps_pins_of(before.plan) or match (before.mode, key) {
+    (:browsing, :char('p')) => state.plan.differs_only_in_pin(before.plan, before.shape_at)
+    (:placing(_), :enter) =>
+      before.focus == :shapes and state.plan.differs_only_in_pin(before.plan, before.shape_at)
+    (:browsing, :char('d') | :delete) => before.has_lost_just_its_selection_in(state.plan)
+    (:browsing, :char('u') | :char('r')) => true
+    else => false
+  }
+
+  // So does every box.
+  claim state.plan.boxes == before.plan.boxes or match (before.mode, key) {
+    (:browsing, :char('m')) | (:placing(_), :enter) =>
+      before.focus == :boxes and state.plan.differs_only_in_box(before.plan, before.box_at)
+    (:browsing, :char('d') | :delete) => before.has_lost_just_its_selection_in(state.plan)
+    (:browsing, :char('u') | :char('r')) => true
+    else => false
+  }
+
+  // Enter accepts a placement just as it's shown.
+  claim if before.mode is :placing(_) and key == :enter and mods == :plain {
+    state.plan == before.shown()
+  }
+
   if mods != :plain { return false }
   state.warning.clear()
   match state.mode {
@@ -19,6 +45,9 @@ pub fn press(edit state: App, key: Key, mods: Mods) -> Bool {
 
 // Ctrl-C works everywhere. It asks about unsaved work, and a second one quits without an answer.
 pub fn interrupt(edit state: App) -> Bool {
+  // The question is about the plan that was on the screen.
+  claim state.plan == if result { old state.shown() } else { old state.plan }
+
   if state.mode == :quitting or not state.has_unsaved_work() { return false }
 
   // A placement counts as unsaved work, so it has to be there for the answer to save.

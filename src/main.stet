@@ -9,8 +9,16 @@ import system
 import terminal
 import extra/term_ui as ui
 import ./app { App }
+import ./keys
 import ./plan_file
 import ./view
+
+// Only a key can ask for these. All of App's other methods leave every pin where it is.
+claim never uses App.toggle_pin except [keys.press]
+claim never uses App.delete except [keys.press]
+claim never uses App.undo except [keys.press]
+claim never uses App.redo except [keys.press]
+claim never uses App.finish_placing except [keys.press, keys.interrupt]
 
 // Finds the best crop of a photograph for each shape, and saves the coordinates in FILE as JSON.
 data Options { file: cli.File }
