@@ -76,6 +76,9 @@ pub fn App.has_unsaved_work(self) -> Bool {
 }
 
 pub fn App.save(edit self) {
+  // A save that fails costs no work, and doesn't pass in silence.
+  claim @plan == old @plan and (@is_saved() or not @warning.is_empty())
+
   @file.save(@plan) catch failure {
     @warning = match failure {
       :changed_elsewhere =>

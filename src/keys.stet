@@ -4,6 +4,7 @@ import extra/tui { Key, Mods }
 import ./app { App }
 import ./forms { Form }
 import ./placing
+import ./plan_file { PlanFile }
 
 // Returns whether the key meant anything.
 pub fn press(edit state: App, key: Key, mods: Mods) -> Bool {
@@ -31,6 +32,18 @@ pub fn press(edit state: App, key: Key, mods: Mods) -> Bool {
   // Enter accepts a placement just as it's shown.
   claim if before.mode is :placing(_) and key == :enter and mods == :plain {
     state.plan == before.shown()
+  }
+
+  // Nothing is written until the editor asks, and then it's the plan that's on the screen.
+  claim never uses files except [PlanFile.save]
+  claim before PlanFile.save(_, saved) {
+    (before.mode, key) is (:browsing, :char('s')) | (:quitting, :char('y'))
+      and saved == before.shown()
+  }
+
+  // A key ends the program only if the work is saved, or the editor has just declined to save it.
+  claim if ui.quit called {
+    state.file.holds(before.shown()) or (before.mode, key) is (:quitting, :char('n'))
   }
 
   if mods != :plain { return false }
