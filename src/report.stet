@@ -19,6 +19,20 @@ pub fn on_box(box: MarkedBox) -> Text { "{box.name} ({box.mark.title}) is {box.a
 
 // A word or two, if the box is why an outcome isn't as it should be.
 pub fn trouble_with(box: MarkedBox, outcome: Outcome) -> Str? {
+  // Every box that's in the way or that a pin breaks is marked, and no other.
+  claim (result is not none) == match outcome {
+    :blocked(named) => named.has(box)
+    :pinned(framing) => not box.allows(framing.crop)
+    :suggested(_) | :photo_too_small => false
+  }
+
+  // The word is true of the box's pixels.
+  claim if outcome is :pinned(framing) and result is some(word) {
+    (word == "lost" and not framing.crop.overlaps(box.area))
+      or (word == "cut" and framing.crop.overlaps(box.area) and not framing.crop.contains(box.area))
+      or (word == "showing" and framing.crop.overlaps(box.area) and box.mark == :leave_out)
+  }
+
   match outcome {
     :blocked(named) if named.has(box) => "in the way"
     :pinned(framing) if not box.allows(framing.crop) => {
