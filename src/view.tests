@@ -4,6 +4,8 @@ import system { FakeDisk }
 import ./geometry { Dimensions }
 import ./model { rect }
 import ./plan_file { PlanFile }
+import ./plan_json
+import ./screen_model { Document }
 
 with Fs, Disk, FileInfo, FileControl = FakeDisk.new()
 
@@ -318,5 +320,71 @@ test "the rules hold whatever is pressed, on a screen of any size" (
   for _ in 0..40 {
     editor.press(wandering_keys[rng.below(wandering_keys.size)])
     expect_rules_hold(editor.state.shown())
+  }
+}
+
+// Starts the program on whatever the file holds, with room on the screen for every word.
+fn opened_on_a_large_screen() -> Editor {
+  (file, saved) = plan_file.open("campus.json")
+  var editor = Editor { state: App.new(file, saved), session: ui.Session.new((160, 50)) }
+  editor.press("")
+  editor
+}
+
+// Keys that mean something now, so that a short walk gets to pins, clashes and saves.
+fn any_apt_keys(edit rng: random.Rng, mode: app.Mode) -> Text {
+  choices: List<Text> = match mode {
+    :browsing => [up, down, left, right, right, "\r", "\x03"]
+      + "kxwwppmeeazdurssq".char_list().map(key => "{key}")
+    :placing(_) => [up, down, left, right].map(arrow => arrow.repeat(1 + rng.below(5)))
+      + [" ", " {left}{left}", "\r", "\r", "\r", escape, "\x03"]
+    :answering(form) if form.problem.is_empty() => [
+      form.fields.map(field => clear_field + any_answer(edit rng, field)).join("\t") + "\r",
+    ]
+    :answering(_) => [escape]
+    :quitting => ["y", escape]
+  }
+
+  choices[rng.below(choices.size)]
+}
+
+fn any_answer(edit rng: random.Rng, field: forms.Field) -> Text {
+  match field.question {
+    :title => "Name {rng.below(9)}"
+    :corner => "{rng.below(6)},{rng.below(4)}"
+    :size => "{1 + rng.below(14)}x{1 + rng.below(10)}"
+    :ratio => "{1 + rng.below(4)}:{1 + rng.below(4)}"
+    :share => if rng.below(3) == 0 { "" } else { "{1 + rng.below(100)}x{1 + rng.below(100)}" }
+  }
+}
+
+fn on_disk() -> Document? {
+  Fs.files.get("campus.json").map(bytes => Document.parse(bytes))
+}
+
+// Checks the screen against what a save would write, and returns that.
+fn Editor.checked_screen(self) -> Document {
+  shown = Document.parse(plan_json.encode(@state.shown()))
+  box_at: Int? = if @state.focus == :boxes { @state.box_at } else { none }
+  shown.expect_on(@screen, @state.shape_at, box_at)
+  if @state.mode != :quitting { expect @screen.contains("Saved in") == (on_disk() == shown) }
+  shown
+}
+
+test "the screen shows the numbers and warnings that get saved, and so does the next run" (
+  seed: u64,
+) {
+  _ = after_typing(["12x9\r", "s"])
+  var rng = random.new(seed), editor = opened_on_a_large_screen(), seen = editor.checked_screen()
+  for _ in 0..60 {
+    typed = any_apt_keys(edit rng, editor.state.mode)
+    editor.press(typed)
+    if typed == "s" or editor.session.has_quit() { expect on_disk() == seen }
+    if editor.session.has_quit() { editor = opened_on_a_large_screen() }
+
+    shown = editor.checked_screen()
+    if typed is "s" | "q" | "y" | "\x03" { expect shown == seen }
+    expect_rules_hold(editor.state.shown())
+    seen = shown
   }
 }

@@ -1,0 +1,131 @@
+// What the screen should say, worked out from the text of a saved file. It reads that text as
+// another program would, with types of its own, and calls none of the program's code.
+import json { Json }
+import ./boxes { MarkedBox }
+import ./geometry { Dimensions, Rect }
+import ./model
+
+pub data Document is Json { photo: Dimensions, boxes: List<MarkedBox>, shapes: List<Entry> }
+
+pub data Entry {
+  name: Text,
+  ratio: Dimensions,
+  headline_percent: Dimensions? = none,
+  pinned: Bool,
+  crop: Rect? = none,
+  headline: Rect? = none,
+  in_the_way: List<Text>,
+}
+
+pub fn Document.parse(bytes: [u8]) -> Document { json.decode_strict<Document>(bytes) }
+
+// Checks a screen that's large enough to cut no text short. `box_at` is none if no box is selected.
+pub fn Document.expect_on(self, screen: Str, shape_at: Int, box_at: Int?) {
+  lines = screen.lines().map(line => line.words().list().join(" "))
+  expect screen.contains(" {@photo.width}×{@photo.height} ")
+
+  // The shapes' panel has a line of titles, and the selected shape's sentences come below it.
+  top = lines.find_where(line => line.starts_with("╭ Shapes")) else panic("there's no panel")
+  bottom = lines.find_last_where(line => line.starts_with("╰")) else panic("it has no end")
+  (first, end) = page_named_in(lines[top], @shapes.size)
+  tiles = @shapes[first..end]
+  expect @shapes.is_empty() or first <= shape_at < end
+  expect inside_border(lines[top + 1]) == tiles.map(shape => @title_of(shape)).join(" ")
+  expect screen.count("no crop works") == tiles.count(shape => shape.crop is none)
+
+  status_at = lines.find_last_where(line => line.contains("campus.json")) else panic("no status")
+  expect lines[bottom + 1..status_at].join(" ") == @sentences_on(@shapes.get(shape_at))
+
+  if box_at is some(at) and not lines[status_at].contains("before you quit?") {
+    expect lines[status_at].starts_with("{labeled(@boxes[at])} is {spelled(@boxes[at].area)}. ")
+  }
+
+  if not @boxes.is_empty() {
+    rows = lines[1..top - 1].map(line => inside_border(line)).filter(row => not row.is_empty())
+    expect rows == @boxes.map(box => row_of(box, @shapes.get(shape_at)))
+  }
+}
+
+// The positions that a title such as "Shapes 2–4 of 4" stands for. A plain one stands for all.
+fn page_named_in(title: Str, count: Int) -> (Int, Int) {
+  [_, _, range, "of", total, ..] = title.words().list() else return (0, count)
+  expect total.to_int() == count
+  [some(first), some(last)] =
+    range.split_text("–").map(number => number.to_int()) else panic("{range} isn't a range")
+  (first - 1, last)
+}
+
+// The text between a line's last two borders.
+fn inside_border(line: Str) -> Text {
+  cells = line.split_text("│").list()
+  cells[cells.size - 2].trim()
+}
+
+fn Document.title_of(self, shape: Entry) -> Text {
+  title = "{shape.name} {shape.ratio.width}:{shape.ratio.height}"
+  if not shape.pinned { return title }
+  if @boxes.any(box => harm_to(box, shape) is not none) {
+    "{title} pinned!"
+  } else {
+    "{title} pinned"
+  }
+}
+
+fn Document.sentences_on(self, selected: Entry?) -> Text {
+  shape = selected else return "There are no shapes. Press a to add one."
+  crop = shape.crop else return @reason_for_no_crop(shape)
+  var said = "{if shape.pinned { "Pinned" } else { "Suggested" }} crop {spelled(crop)}. "
+  said.add(match shape.headline {
+    some(spot) => "Headline {spelled(spot)}."
+    none if shape.headline_percent is none => "No headline."
+    none => "No room for the headline."
+  })
+
+  for box in @boxes {
+    if harm_to(box, shape) is some(harm) { said.add(" {box.name} is {harm}.") }
+  }
+
+  said
+}
+
+fn Document.reason_for_no_crop(self, shape: Entry) -> Text {
+  Dimensions { width, height } = shape.ratio
+  if shape.in_the_way.is_empty() {
+    smallest = "{width / width.gcd(height)}×{height / width.gcd(height)}"
+    return "The photograph is too small. An exact {width}:{height} needs {smallest}."
+  }
+
+  named = @boxes.filter(box => shape.in_the_way.has(box.name)).map(box => labeled(box))
+  "No {width}:{height} crop works. In the way: {named.join(", ")}."
+}
+
+fn row_of(box: MarkedBox, selected: Entry?) -> Text {
+  (glyph, mark) = words_for(box)
+  note = match selected {
+    some(shape) if shape.in_the_way.has(box.name) => "in the way"
+    some(shape) => harm_to(box, shape) else mark
+    none => mark
+  }
+
+  "{glyph} {box.name} {note}"
+}
+
+// What the shape's crop does to the box that its mark forbids, by counting pixels.
+fn harm_to(box: MarkedBox, shape: Entry) -> Str? {
+  crop = try shape.crop
+  if model.honors(crop, box) { return none }
+  if box.mark == :leave_out { return "showing" }
+  if model.pixels_shown(box.area, crop) == 0 { "lost" } else { "cut" }
+}
+
+fn words_for(box: MarkedBox) -> (Str, Str) {
+  match box.mark {
+    :keep => ("█", "keep")
+    :leave_out => ("×", "leave out")
+    :whole => ("▒", "whole")
+  }
+}
+
+fn labeled(box: MarkedBox) -> Text { "{box.name} ({words_for(box).1})" }
+
+fn spelled(rect: Rect) -> Text { "{rect.width}×{rect.height} at {rect.x},{rect.y}" }
