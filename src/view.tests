@@ -64,6 +64,38 @@ test "each shape shows its crop and its headline's spot" {
   expect editor.screen.contains("Suggested crop 2000×2000 at 500,0.")
 }
 
+const tile_with_a_new_box = """
+         ┌ 6000×4000 ──────────────────────┐        ╭ Boxes ─────────────────────╮
+         │                      ░░░░░░░░░░░│        │█ Box 1                 keep│
+         │    ≡≡≡HEADLINE≡≡≡    ░░░░░░░░░░░│        │                            │
+         │    ≡≡≡≡≡≡≡≡≡≡≡≡≡≡    ░░░░░░░░░░░│        │                            │
+         │                      ░░░░░░░░░░░│        │                            │
+         │   ┏Bo…┓              ░░░░░░░░░░░│        │                            │
+         │   ┃   ┃              ░░░░░░░░░░░│        │                            │
+         │   ┗━━━┛              ░░░░░░░░░░░│        │                            │
+         │                      ░░░░░░░░░░░│        │                            │
+         │                      ░░░░░░░░░░░│        │                            │
+         │                      ░░░░░░░░░░░│        │                            │
+         │                      ░░░░░░░░░░░│        │                            │
+         └─────────────────────────────────┘        ╰────────────────────────────╯
+  ╭ Shapes ──────────────────────────────────────────────────────────────────────╮
+  │     Wide banner 3:1           Square tile 1:1          Phone header 9:16     │
+  │························          ··≡Aa≡··                    ·····           │
+  │··████·····HEADLINE·····          ········                    ·≡Aa≡           │
+  │··████·····≡≡≡≡≡≡≡≡·····          ·██·····                    ·██··           │
+  │························          ········                    ·····           │
+  ╰──────────────────────────────────────────────────────────────────────────────╯
+  Suggested crop 4000×4000 at 0,0. Headline 2400×600 at 800,450.
+  Box 1 (keep) is 1000×1000 at 500,1500.              Not yet saved in campus.json
+  ←↑↓→ move by 100 px  Space resize instead  f change the step
+  Enter done  Esc cancel
+  """
+
+test "the picture follows the selected shape, and a box that's being placed" {
+  editor = after_typing(["6000x4000\r", right, "k", left.repeat(20)])
+  expect editor.screen.lines() == tile_with_a_new_box.lines()
+}
+
 test "it says so if the photograph is too small for a shape" {
   editor = after_typing(["8x100\r", right, right])
   expect editor.screen.contains("The photograph is too small. An exact 9:16 needs 9×16.")
