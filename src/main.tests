@@ -4,6 +4,7 @@
 import sockets { FakeSignals }
 import system { FakeDisk, FakeEnv, FakeLog, FakeStdin, FakeStdout }
 import unix { FakeTerminal }
+import ./geometry
 import ./plan { Plan }
 
 with Env = FakeEnv { vars: Map(), arguments: ["campus.json"] },
@@ -30,6 +31,16 @@ test "work is saved, and carried on with in the next run" {
   expect Stdout.out.contains("640×480")
   expect run_typing("k\rTower\rsq") == 0
   expect saved_plan().boxes[0].name == "Tower" and saved_plan().shapes[0].pin is not none
+}
+
+test "a pin stays through a new run, a new size, a new box and another shape's deletion" {
+  expect run_typing("600x400\rd\r\rsq") == 0
+  pin = geometry.Rect { x: 100, y: 0, width: 400, height: 400 }
+  expect saved_plan().shapes[0].pin == pin
+
+  expect run_typing("z900x900\raCard\t2:1\rdx\r\rsq") == 0
+  expect saved_plan().photo.width == 900 and saved_plan().boxes.size == 1
+  expect saved_plan().outcomes[0] is :pinned(framing) and framing.crop == pin
 }
 
 test "quitting with unsaved work asks first" {

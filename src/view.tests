@@ -54,6 +54,7 @@ test "a size that can't be read stays in the form, to be corrected" {
 
 test "Esc leaves the size as it was" {
   expect after_typing(["30x20\r", "z50x50", escape]).screen.contains("30×20")
+  expect after_typing(["50x50", escape]).screen.contains("6000×4000")
 }
 
 test "each shape shows its crop and its headline's spot" {
@@ -127,6 +128,13 @@ test "the boxes that are in the way are named, until one is deleted" {
   editor.press("{up}{up}d")
   expect editor.state.plan.boxes.map(box => box.name) == ["Box 2", "Box 3"]
   expect editor.screen.contains("Suggested crop")
+}
+
+test "every box that's in the way is named on the screen and in the file" {
+  editor = after_typing(["6000x4000\r", "k\r\r", "x\r\r".repeat(3), "s"])
+  saved = on_disk() else panic("nothing was saved")
+  expect saved.shapes[0].in_the_way == ["Box 1", "Box 2", "Box 3", "Box 4"]
+  saved.expect_on(editor.screen, 0, 3)
 }
 
 test "the photograph can't be made too small for its boxes" {
