@@ -1,5 +1,5 @@
 // Names the boxes that stand in the way when no crop works.
-import ./boxes { MarkedBox, works }
+import ./boxes { MarkedBox, are_in_range, works }
 import ./geometry { Dimensions, Ratio, Rect }
 import ./search { best_crop }
 
@@ -41,6 +41,8 @@ pub spec fn works_except(
 // Returns the boxes of one conflict after another, until the boxes that are left allow a crop. The
 // photograph has to be large enough for the ratio.
 pub fn in_the_way(photo: Dimensions, ratio: Ratio, boxes: [MarkedBox]) -> List<MarkedBox> {
+  proved require are_in_range(boxes) and not rule_out_every_crop([], photo, ratio)
+
   // No box is blamed for nothing.
   claim every box in result { is_in_a_conflict(box, photo, ratio, boxes) }
 
@@ -81,6 +83,7 @@ pub fn in_the_way(photo: Dimensions, ratio: Ratio, boxes: [MarkedBox]) -> List<M
 
 // Returns a conflict among these boxes, or none if they allow a crop.
 fn find_conflict(photo: Dimensions, ratio: Ratio, boxes: [MarkedBox]) -> List<MarkedBox>? {
+  proved require are_in_range(boxes)
   claim if result is none {
     any crop: Rect { works(crop, photo, ratio, boxes) }
   }

@@ -42,6 +42,10 @@ pub fn MarkedBox.allows(self, crop: Rect) -> Bool {
   }
 }
 
+pub spec fn are_in_range(boxes: [MarkedBox]) -> Bool {
+  every box in boxes { box.area.is_in_range() }
+}
+
 // Whether this is a crop that the program may suggest.
 pub spec fn works(crop: Rect, photo: Dimensions, ratio: Ratio, boxes: [MarkedBox]) -> Bool {
   photo.bounds().contains(crop) and ratio.matches(crop) and every box in boxes { box.allows(crop) }

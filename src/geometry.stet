@@ -34,6 +34,9 @@ pub spec fn Rect.has_pixel(self, x: Int, y: Int) -> Bool {
   @x <= x < @x + @width and @y <= y < @y + @height
 }
 
+// Whether some photograph could contain it.
+pub spec fn Rect.is_in_range(self) -> Bool { @right() <= max_length and @bottom() <= max_length }
+
 pub fn Rect.contains(self, inner: Rect) -> Bool {
   claim result == every x: Int, y: Int {
     if inner.has_pixel(x, y) { @has_pixel(x, y) }

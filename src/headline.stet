@@ -30,6 +30,7 @@ pub spec fn is_clear(rect: Rect, boxes: [MarkedBox]) -> Bool {
 
 // Returns the middle of the gap that leaves the widest margin all around the headline.
 pub fn quiet_spot(crop: Rect, share: Share, boxes: [MarkedBox]) -> Rect? {
+  proved require crop.is_in_range()
   claim if result is some(spot) { is_quiet(spot, crop, share, boxes) }
   claim if result is none {
     every spot: Rect { not is_quiet(spot, crop, share, boxes) }
@@ -55,7 +56,7 @@ pub fn quiet_spot(crop: Rect, share: Share, boxes: [MarkedBox]) -> Rect? {
 // Returns the largest gap, anywhere in the crop, that has this one's size plus the same number of
 // pixels in each of the chosen directions. It's a binary search for that number.
 fn widen(gap: Rect, crop: Rect, boxes: [MarkedBox], across: Bool, down: Bool) -> Rect {
-  proved require crop.contains(gap) and is_clear(gap, boxes)
+  proved require crop.is_in_range() and crop.contains(gap) and is_clear(gap, boxes)
   claim crop.contains(result) and is_clear(result, boxes)
   claim result.width >= gap.width and result.height >= gap.height
 
@@ -75,6 +76,7 @@ fn widen(gap: Rect, crop: Rect, boxes: [MarkedBox], across: Bool, down: Bool) ->
 
 // Returns a rectangle of the region that has this size and overlaps no box.
 fn find_gap(region: Region, size: Dimensions, boxes: [MarkedBox]) -> Rect? {
+  proved require region.is_in_range()
   claim if result is some(gap) {
     region.has(gap)
       and gap.width == size.width

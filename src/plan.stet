@@ -88,6 +88,8 @@ pub fn Misfit.message(self) -> Text {
 }
 
 pub fn Plan.new(photo: Dimensions, take boxes: List<MarkedBox>, take shapes: List<Shape>) -> Plan {
+  // No parts can crash the search. Its depth grows with the number of boxes, and isn't limited.
+  claim never panics except ["deep recursion"]
   claim succeeds == fit_together(photo, old boxes, old shapes)
   claim if succeeds { result.is_made_of(photo, old boxes, old shapes) }
 

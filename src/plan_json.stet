@@ -72,6 +72,8 @@ pub fn encode(current: Plan) -> Text {
 pub data Decoded { plan: Plan, is_up_to_date: Bool }
 
 pub fn decode(bytes: [u8]) -> Decoded {
+  claim never panics except ["deep recursion"]
+
   // Any file that's accepted, even one that was written by hand, keeps its boxes and its pins.
   claim if succeeds {
     any saved: SavedPlan { saved.is_meant_by(bytes) and saved.has_parts_of(result.plan) }

@@ -34,6 +34,11 @@ pub spec fn Region.has(self, rect: Rect) -> Bool {
   @across.admit(rect.x, rect.width) and @down.admit(rect.y, rect.height)
 }
 
+// Whether some photograph could contain all of its rectangles.
+pub spec fn Region.is_in_range(self) -> Bool {
+  @across.max_end <= max_length and @down.max_end <= max_length
+}
+
 // All the rectangles that `area` contains.
 pub fn Region.inside(area: Rect) -> Region {
   claim every rect: Rect { result.has(rect) == area.contains(rect) }

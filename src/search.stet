@@ -1,13 +1,14 @@
 // Finds the best crop, by branch and bound. It proposes the best layout that a set of choices has,
 // as if there were no boxes. If a box objects, it splits the choices into those that the box
 // allows, and looks in each part that could still beat the best layout so far.
-import ./boxes { MarkedBox, works }
+import ./boxes { MarkedBox, are_in_range, works }
 import ./geometry { Dimensions, Length, Ratio, Rect }
 import ./headline { Percent, Share, is_clear, is_quiet, portion }
 import ./region { Limits, Region }
 
 // Returns the largest crop that the boxes allow.
 pub fn best_crop(photo: Dimensions, ratio: Ratio, boxes: [MarkedBox]) -> Rect? {
+  proved require are_in_range(boxes)
   claim if result is some(crop) { works(crop, photo, ratio, boxes) }
   claim every other: Rect {
     if works(other, photo, ratio, boxes) { result is some(crop) and crop.width >= other.width }
@@ -29,6 +30,7 @@ pub fn best_crop_with_room(
   boxes: [MarkedBox],
   share: Share,
 ) -> Rect? {
+  proved require are_in_range(boxes)
   claim if result is some(crop) {
     works(crop, photo, ratio, boxes) and any spot: Rect { is_quiet(spot, crop, share, boxes) }
   }
@@ -70,6 +72,7 @@ spec fn is_as_large(found: Layout?, other: Layout) -> Bool {
 }
 
 fn Goal.best_layout(self, photo: Dimensions) -> Layout? {
+  proved require are_in_range(@boxes)
   claim if result is some(layout) { photo.bounds().contains(layout.crop) and @is_met(layout) }
   claim every other: Layout {
     if photo.bounds().contains(other.crop) and @is_met(other) { is_as_large(result, other) }
@@ -81,6 +84,7 @@ fn Goal.best_layout(self, photo: Dimensions) -> Layout? {
 
 // Returns the best of these choices, or `so_far` if none of them is better.
 fn Goal.improve(self, so_far: Layout?, choices: Choices, focus: Rect) -> Layout? {
+  proved require choices.crop.is_in_range()
   claim result == so_far or (result is some(layout) and choices.has(layout) and @is_met(layout))
   claim if so_far is some(layout) { is_as_large(result, layout) }
   claim every other: Layout {
@@ -146,6 +150,7 @@ fn allowed_parts(region: Region, box: MarkedBox) -> List<Region> {
 
 // Returns the best of these choices, without looking at the boxes.
 fn Goal.propose(self, choices: Choices, focus: Rect) -> Layout? {
+  proved require choices.crop.is_in_range()
   claim if result is some(layout) { choices.has(layout) and @has_shape(layout) }
   claim every other: Layout {
     if choices.has(other) and @has_shape(other) { is_as_large(result, other) }
@@ -225,8 +230,12 @@ fn Axis.place(self, length: Length, ideal: Int) -> (Int, Int)? {
 
 // What a crop should be centered on: all the things to keep, or else the whole photograph.
 fn focus_of(photo: Dimensions, boxes: [MarkedBox]) -> Rect {
+  proved require are_in_range(boxes)
+
   var focus: Rect? = none
   for box in boxes {
+    invariant if focus is some(joined) { joined.is_in_range() }
+
     if box.mark == :keep { focus = box.area.joined_with(focus else box.area) }
   }
 

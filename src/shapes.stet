@@ -1,6 +1,6 @@
 // The shapes that the photograph has to serve as, and what becomes of each.
 import ./blockers { in_the_way, is_in_a_conflict, rule_out_every_crop, works_except }
-import ./boxes { MarkedBox, works }
+import ./boxes { MarkedBox, are_in_range, works }
 import ./geometry { Dimensions, Ratio, Rect }
 import ./headline { Share, is_quiet, quiet_spot }
 import ./search { best_crop, best_crop_with_room }
@@ -70,6 +70,7 @@ spec fn Shape.prefers(self, crop: Rect, rival: Rect, boxes: [MarkedBox]) -> Bool
 }
 
 pub fn Shape.outcome(self, photo: Dimensions, boxes: [MarkedBox]) -> Outcome {
+  proved require are_in_range(boxes) and if @pin is some(crop) { crop.is_in_range() }
   claim @is_served_by(result, photo, boxes)
 
   if @pin is some(crop) { return :pinned(@framed(crop, boxes)) }
@@ -83,6 +84,7 @@ pub fn Shape.outcome(self, photo: Dimensions, boxes: [MarkedBox]) -> Outcome {
 }
 
 fn Shape.framed(self, crop: Rect, boxes: [MarkedBox]) -> Framing {
+  proved require crop.is_in_range()
   claim result.crop == crop and @has_right_headline(result, boxes)
 
   share = @headline else return Framing { crop, headline: none }
