@@ -61,6 +61,13 @@ pub fn interrupt(edit state: App) -> Bool {
   // The question is about the plan that was on the screen.
   claim state.plan == if result { old state.shown() } else { old state.plan }
 
+  // It's skipped only if the plan is saved, has no size yet, or has just been asked about.
+  claim result or state.file.holds(state.shown()) or match old state.mode {
+    :answering(form) => form.subject == :first_photo
+    :quitting => true
+    :browsing | :placing(_) => false
+  }
+
   if state.mode == :quitting or not state.has_unsaved_work() { return false }
 
   // A placement counts as unsaved work, so it has to be there for the answer to save.
