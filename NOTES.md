@@ -7,6 +7,7 @@ The spec is a short brief. These are the readings that the program follows until
 - **Is room for the headline a must?** No. A smaller crop with room beats a larger one without. But if no crop has room, the largest is still suggested, and the screen says that the headline doesn't fit.
 - **What is a quiet spot?** The program never sees the picture, so it's a spot that no box overlaps.
 - **May a pinned crop break a box's rule?** Yes, since the spec promises that only of suggested crops. The editor is told which boxes it breaks.
+- **Does Ctrl-C keep a box or a crop that's still being placed?** Yes. It counts as unsaved work, so it's accepted before the question, as a step that can be undone.
 
 ## Rules that must always hold
 1. Every crop, suggested or pinned, lies inside the photograph, in whole pixels and at exactly the proportions that I asked for.
@@ -22,10 +23,11 @@ The spec is a short brief. These are the readings that the program follows until
 - A headline's size is a percentage of its crop's width and height, rounded up. It goes in the middle of the gap that leaves the widest margin around it.
 - A crop or a headline may touch a box's edge.
 - If several groups of boxes clash, groups are named until the boxes that are left allow a crop. A list that's too long for the screen is cut short there, but each of its boxes is marked in the list of boxes and named in the file.
+- On a narrow screen, a long name cuts short the line that it starts, which then ends in an ellipsis. That can hide a box's numbers, which `e` shows, or a shape's "pinned" tag.
 - Boxes have names that differ, and so do shapes. A box that isn't given one is called Box 1, Box 2 and so on.
 - A side of the photograph is from 1 to 1,000,000,000 pixels.
 - A new size for the photograph doesn't scale anything, and is refused if a box or a pinned crop wouldn't fit. A pinned shape has to be unpinned before its proportions change.
-- Nothing is written until the editor saves. `q` and Ctrl-C ask about unsaved work. A second Ctrl-C, a signal or closing the terminal drops it. Before Ctrl-C asks, it accepts a box or a crop that's being placed, as a step that can be undone.
+- Nothing is written until the editor saves. `q` and Ctrl-C ask about unsaved work. A second Ctrl-C, a signal or closing the terminal drops it.
 - A file that isn't a valid plan is left alone, and the program exits with 1. Ctrl-C exits with 130.
 - When a file is opened, only its pinned crops are taken from it. The other coordinates are worked out again.
 - If someone else has changed the file since it was opened or saved, a save is refused once, and the next one replaces it.

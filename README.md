@@ -58,20 +58,37 @@ The file is JSON, with the `photo`, its `boxes` and its `shapes`. Coordinates ar
 ```
 
 ## What's proved
-These hold of every plan, whether it was drawn or read from a file:
-- Every crop, suggested or pinned, lies inside the photograph, in whole pixels and at exactly its shape's proportions.
+**Crops.** These hold of every plan, whether it was drawn or read from a file:
+- Every crop, suggested or pinned, lies inside the photograph, in whole pixels and at exactly its shape's proportions. A pinned shape's crop is its pin.
 - A suggested crop cuts through no box. It has all of each box marked keep, and none of one marked leave out.
 - If any such crop has room for the headline, the suggested one does, and it's the largest that does. Otherwise it's the largest of all.
-- A shape goes without a crop only if none works. Unless the photograph itself is too small, boxes are then named, and those alone rule out every crop. Each belongs to a group that rules out every crop, but wouldn't without it.
+- A shape goes without a crop only if none works. Unless the photograph itself is too small, boxes are then named, and those alone rule out every crop. Each belongs to a group that rules out every crop, but wouldn't without it. With all of them deleted, the shape gets a crop.
 - A headline's spot has the size that was asked for, lies inside its crop and overlaps no box. It's missing only if the crop has no such spot.
-- A pinned shape's crop is its pin. Changing the boxes, the photograph's size or another shape doesn't move it.
-- The JSON that's made for saving has the plan's own crops and headline spots.
+- A box gets a warning just if it's named as in the way, or a pinned crop breaks its rule. Putting that on the screen is only tested.
+
+**Edits.**
+- An edit stores the size, the box or the shape that it was given, and keeps all the rest, in order. It's refused just if a box or a pin wouldn't fit, a pin would have the wrong proportions, or a name would be blank or used twice.
+- A form stores its answers, changes only what it's about, and never moves a pin. Reading the answers from the typed text is only tested.
+- A pin changes only by `p`, by accepting a placement, by deleting its shape, or by undo and redo. The first three touch only the selected shape. Pinning takes the crop that was suggested, and a placement is accepted as it's shown.
+- A box goes only by being deleted, or by undo and redo.
+- Undo brings back the plan from before the last change. The first size isn't a step of its own, and nor is a new box's name.
+
+**The file.**
+- The saved text has all of the plan: the photograph, the boxes and their marks, and each shape's name, proportions, headline size, pin, crop, headline spot and boxes in the way.
+- That text is accepted when it's opened, and gives the same plan, with the same suggested crops. Any other file that's accepted keeps its boxes and its pins. Only a missing file starts a new plan, and opening writes nothing.
+- Only `s`, or `y` when quitting, writes the file, and what it writes is the plan that's being shown. A plan counts as saved only after a write that worked, or if the file had all of it when it was opened. A failed save keeps the plan, and sets a warning.
+- `q` and `y` quit only if the plan is saved. Ctrl-C asks first if it isn't, unless the photograph has no size yet or the question is already up.
+- No file's contents can crash the code that decodes them and finds the crops, except by running out of stack or memory.
+
+**Where the proofs stop.** They begin at a key that has been decoded and end at the plan that's handed to the view, or the bytes that are handed to `io.update`. They take Stet's own libraries, such as JSON's, at their word. They're about calls that return, and don't show that the search ends. That's why `stet prove` lists `Shape.outcome` and a few readers as assumed to return: the claims name calls that the code has already made.
 
 ## What's only tested
 - Which of several equally large crops is chosen, and which quiet spot. Both are compared with a model that tries every rectangle of a small photograph.
-- The keys, the forms, undo, the drawing and the wording on the screen.
-- Reading and writing the file, including a full disk, a power cut and editors who save at once.
-- That the program doesn't crash or hang, and accepts every plan that fits. Ranges and indexes are checked as it runs.
+- The screen's numbers, names and warnings. As random keys edit, save, quit and reopen a plan, each screen is compared with what a model makes of the file's text.
+- The picture and the previews, pixel by pixel for small photographs. Rounding to cells has one example.
+- That each key does its job, how far an arrow moves things, which plan redo has waiting, and that main passes the opened plan to the interface.
+- The disk: a full one, a power cut, a file that someone else has changed, and editors who save at once.
+- That the interface doesn't crash, and that nothing hangs. Its ranges and indexes are checked as it runs.
 - Speed. A plan with 300 boxes and four shapes took up to 0.2 s to open and save, and each edit repeats that search. It grows quickly from there, to seconds for 600 small boxes.
 
 ## The code
