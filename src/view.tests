@@ -163,6 +163,16 @@ test "a box's exact pixels can be typed, and a mistake takes the cursor to its f
   expect editor.screen.contains("The box Tower doesn't fit inside the photograph.")
 }
 
+test "a long name doesn't hide where its box is" {
+  editor = after_typing(["6000x4000\r", "x\rRecycling bins\r", "\r", left])
+  expect editor.screen.contains("(leave out) is 1000×1000 at 2400,1500.")
+}
+
+test "a long name doesn't hide that its shape's pin breaks a box" {
+  editor = after_typing(["6000x4000\r", "aFacebook link card\t1200x630\r", "p", "x\r\r", left])
+  expect editor.screen.contains("1200:630 pinned!")
+}
+
 test "m goes through the marks" {
   var editor = after_typing(["6000x4000\r", "k\rTower\r"])
   for title in ["leave out", "whole", "keep"] {
