@@ -1,11 +1,12 @@
 // A Session runs the view with no terminal.
 import random
 import system { FakeDisk }
-import ./geometry { Dimensions }
+import ./geometry { Dimensions, Ratio, Rect, max_length }
 import ./model { rect }
 import ./plan_file { PlanFile }
 import ./plan_json
 import ./screen_model { Document }
+import ./shapes { Shape }
 
 with Fs, Disk, FileInfo, FileControl = FakeDisk.new()
 
@@ -371,6 +372,48 @@ test "the rules hold whatever is pressed, on a screen of any size" (
     editor.press(wandering_keys[rng.below(wandering_keys.size)])
     expect_rules_hold(editor.state.shown())
   }
+}
+
+// A rectangle of the largest photograph, whose numbers have any count of digits.
+fn any_area(edit rng: random.Rng) -> Rect {
+  limit = 5 * 10.pow(rng.below(9))
+  rect(rng.below(limit), rng.below(limit), 1 + rng.below(limit), 1 + rng.below(limit))
+}
+
+test "no name pushes a number, a mark or a warning off a screen of 80 columns or more" (
+  seed: u64,
+  name: Text,
+  mark: boxes.Mark,
+) {
+  var rng = random.new(seed)
+  (area, pin) = (any_area(edit rng), any_area(edit rng))
+  box = MarkedBox { name: "Box {name}{"s".repeat(rng.below(40))}", mark, area }
+  ratio = Ratio { width: pin.width, height: pin.height }
+  current = Plan.new(
+    Dimensions { width: max_length, height: max_length },
+    [box],
+    List.filled_by(3, at => Shape { name: "{at} {box.name}", ratio, pin }),
+  )
+
+  var editor = Editor {
+    state: App.new(PlanFile.new("./{"c".repeat(1 + rng.below(40))}.json"), current),
+    session: ui.Session.new((80 + rng.below(2) * rng.below(40), 24)),
+  }
+
+  editor.press("")
+  editor.press(down)
+  trouble = report.trouble_with(box, current.outcomes[0])
+  lines = editor.screen.lines()
+  expect lines[1].ends_with(" {trouble else mark.title}│")
+  expect lines.any(line => line.starts_with("Pinned crop {pin}. No headline."))
+  expect lines[21].contains(" ({mark.title}) is {area}.") and lines[21].contains("Not yet saved")
+
+  titles =
+    lines[1 + (lines.find_where(line => line.starts_with("╭ Shapes")) else panic("no tiles"))]
+  expect titles.count(if trouble is none { " pinned" } else { " pinned!" }) == 3
+
+  // A tile is too narrow for some proportions, but only ones far longer than a real shape's.
+  if pin.width < 100_000 and pin.height < 100_000 { expect titles.count(" {ratio} ") == 3 }
 }
 
 // Starts the program on whatever the file holds, with room on the screen for every word.
