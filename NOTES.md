@@ -23,7 +23,7 @@ The spec is a short brief. These are the readings that the program follows until
 - A headline's size is a percentage of its crop's width and height, rounded up. It goes in the middle of the gap that leaves the widest margin around it.
 - A crop or a headline may touch a box's edge.
 - If several groups of boxes clash, groups are named until the boxes that are left allow a crop. A list that's too long for the screen is cut short there, but each of its boxes is marked in the list of boxes and named in the file.
-- On a narrow screen, a long name cuts short the line that it starts, which then ends in an ellipsis. That can hide a box's numbers, which `e` shows, or a shape's "pinned" tag.
+- A name that's too long for its row is cut short with an ellipsis, so that a box's numbers and a shape's "pinned" tag stay in view.
 - Boxes have names that differ, and so do shapes. A box that isn't given one is called Box 1, Box 2 and so on.
 - A side of the photograph is from 1 to 1,000,000,000 pixels.
 - A new size for the photograph doesn't scale anything, and is refused if a box or a pinned crop wouldn't fit. A pinned shape has to be unpinned before its proportions change.

@@ -15,7 +15,8 @@ pub fn on_shape(current: Plan, at: Size) -> Text {
   }
 }
 
-pub fn on_box(box: MarkedBox) -> Text { "{box.name} ({box.mark.title}) is {box.area}." }
+// What follows a box's name.
+pub fn on_box(box: MarkedBox) -> Text { "({box.mark.title}) is {box.area}." }
 
 // A word or two, if the box is why an outcome isn't as it should be.
 pub fn trouble_with(box: MarkedBox, outcome: Outcome) -> Str? {

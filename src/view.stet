@@ -11,6 +11,8 @@ import ./report
 import ./shapes { Outcome }
 
 const min_tile_columns = 26
+const min_name_columns = 4
+const max_saving_columns = 32
 
 const first_box_advice = """
   Outline what matters.
@@ -44,7 +46,7 @@ pub fn show(edit state: App) {
       ui.text(report.on_shape(state.shown(), state.shape_at))
     })
 
-    status_line(state)
+    status_line(state, columns)
   })
 
   ui.intercept_keys(event => event is :key(:char('c'), :ctrl) and keys.interrupt(edit state))
@@ -56,7 +58,7 @@ pub fn show(edit state: App) {
   }
 }
 
-fn status_line(state: App) {
+fn status_line(state: App, columns: Size) {
   alert = Style { ..ui.theme().error, bold: true }
   if state.mode == :quitting {
     return ui.text("Save {state.file.name()} before you quit?", style: alert)
@@ -64,11 +66,25 @@ fn status_line(state: App) {
 
   if not state.warning.is_empty() { return ui.text(state.warning, style: alert) }
 
-  ui.row(gap: 2, () => {
-    ui.label(state.selected_box().map(box => report.on_box(box)) else "", width: :fill)
-    saving = if state.file.holds(state.shown()) { "Saved in" } else { "Not yet saved in" }
-    ui.label("{saving} {state.file.name()}", style: ui.theme().muted, width: :at_most(32))
+  is_saved = state.file.holds(state.shown())
+  saving = tui.truncate(
+    "{if is_saved { "Saved in" } else { "Not yet saved in" }} {state.file.name()}",
+    max_saving_columns,
+  )
+
+  gap = 2
+  ui.row(gap: gap, () => {
+    if state.selected_box() is some(box) {
+      ui.label(fitted(box.name, " {report.on_box(box)}", columns - gap - tui.display_width(saving)))
+    }
+
+    ui.label(saving, style: ui.theme().muted, align: :right, width: :fill)
   })
+}
+
+// A name and the facts that follow it. If they don't both fit, it's the name that's cut short.
+fn fitted(name: Str, facts: Str, columns: Int) -> Text {
+  tui.truncate(name, max(columns - tui.display_width(facts), min_name_columns)) + facts
 }
 
 fn hint_line(hints: [keys.Hint]) {
@@ -147,7 +163,12 @@ fn shape_tile(current: Plan, at: Size, style: Style, preview_rows: Size) {
   has_trouble = current.boxes.any(box => report.trouble_with(box, outcome) is not none)
   tag = if shape.pin is none { "" } else if has_trouble { " pinned!" } else { " pinned" }
   color = if has_trouble { ui.theme().error.color } else { style.color }
-  ui.label("{shape.name} {shape.ratio}{tag}", style: Style { ..style, color }, align: :center)
+  ui.with_size(height: :fixed(1), (columns, _) => {
+    // The tag outlasts even the proportions.
+    title = fitted(shape.name, " {shape.ratio}", columns - tag.size)
+    ui.label(fitted(title, tag, columns), style: Style { ..style, color }, align: :center)
+  })
+
   if outcome.framing() is some(framing) {
     ui.canvas(
       height: :fixed(preview_rows),

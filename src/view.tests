@@ -408,12 +408,14 @@ test "no name pushes a number, a mark or a warning off a screen of 80 columns or
   expect lines.any(line => line.starts_with("Pinned crop {pin}. No headline."))
   expect lines[21].contains(" ({mark.title}) is {area}.") and lines[21].contains("Not yet saved")
 
-  titles =
-    lines[1 + (lines.find_where(line => line.starts_with("╭ Shapes")) else panic("no tiles"))]
-  expect titles.count(if trouble is none { " pinned" } else { " pinned!" }) == 3
-
   // A tile is too narrow for some proportions, but only ones far longer than a real shape's.
-  if pin.width < 100_000 and pin.height < 100_000 { expect titles.count(" {ratio} ") == 3 }
+  tag = if trouble is none { " pinned" } else { " pinned!" }
+  ending = if pin.width < 100_000 and pin.height < 100_000 { " {ratio}{tag}" } else { tag }
+
+  // Each title ends where the next one's number starts, or at the border.
+  top = lines.find_where(line => line.starts_with("╭ Shapes")) else panic("there's no panel")
+  titles = lines[top + 1].replace("│", " │").words().list().join(" ")
+  for next in ["1 B", "2 B", "│"] { expect titles.contains("{ending} {next}") }
 }
 
 // Starts the program on whatever the file holds, with room on the screen for every word.
