@@ -49,6 +49,20 @@ test "a save that failed can be tried again" {
   expect on_disk() == square_plan(200)
 }
 
+test "a failed save that reached the file isn't taken for someone else's" {
+  var file = PlanFile.new("plan.json")
+  file.save(square_plan(100))
+
+  // The new file is synced and put in place, and then its folder can't be synced.
+  Fs.syncs_before_failure = 1
+  expect file.save(square_plan(200)) fails :failed(_)
+  expect on_disk() == square_plan(200)
+
+  Fs.syncs_before_failure = none
+  file.save(square_plan(300))
+  expect on_disk() == square_plan(300)
+}
+
 test "each change by someone else gets its own refusal" {
   var mine = PlanFile.new("plan.json")
   mine.save(square_plan(100))
