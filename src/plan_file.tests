@@ -1,3 +1,4 @@
+import random
 import sim
 import system { FakeDisk }
 import tasks
@@ -88,5 +89,35 @@ test "only a missing file starts a new plan" {
   io.save("plan.json", plan_json.encode(square_plan(100)).replace("Wide banner", ""))
   expect on_disk() fails Unreadable {
     reason: "plan.json isn't a valid plan: A name can't be blank.",
+  }
+}
+
+test "whichever saves fail, one is refused just if someone else's change would be lost unseen" (
+  seed: u64,
+) {
+  var rng = random.new(seed), mine = PlanFile.new("plan.json"), has_unseen_change = false
+  for step in 0..20 {
+    if rng.below(5) == 0 {
+      io.save("plan.json", "theirs {step}")
+      has_unseen_change = true
+    }
+
+    before = copy Fs.files.get("plan.json")
+    current = square_plan(100 + rng.below(4))
+    has_fault = rng.below(3) > 0
+    if has_fault { Fs.failing_calls = [rng.below(40)] }
+    var failure: SaveFailure? = none
+    _ = mine.save(current) catch e { failure = e }
+    Fs.failing_calls = []
+
+    if has_unseen_change {
+      expect failure is not none and Fs.files.get("plan.json") == before
+    }
+
+    match failure {
+      none => expect on_disk() == current
+      some(:changed_elsewhere) => expect replace(edit has_unseen_change, false)
+      some(:failed(_)) => expect has_fault
+    }
   }
 }
