@@ -4,9 +4,15 @@ import json
 import ./plan { Misfit, Plan }
 import ./plan_json { is_record_of }
 
-// `contents` is what the file held when it was last seen, or none if it was missing. `saved` is the
-// plan whose coordinates it holds.
-pub type PlanFile { path: Path, contents: List<u8>? = none, saved: Plan? = none }
+pub type PlanFile {
+  path: Path,
+  // What the file held when it was last seen, or none if it was missing.
+  contents: List<u8>? = none,
+  // What the saves that have failed since then tried to write. Any of them may have got there.
+  attempts: List<List<u8>> = [],
+  // The plan whose coordinates it holds.
+  saved: Plan? = none,
+}
   claim if @saved is some(current) { @contents is some(bytes) and is_record_of(bytes, current) }
 
 pub data Unreadable { reason: Text }
@@ -71,7 +77,7 @@ pub fn PlanFile.save(edit self, current: Plan) {
   written = plan_json.encode(current).into_bytes()
   @saved = none
   @replace_with(written)
-  (@contents, @saved) = (written, current)
+  (@contents, @attempts, @saved) = (written, [], current)
 }
 
 fn PlanFile.replace_with(edit self, written: [u8]) {
@@ -86,7 +92,10 @@ fn PlanFile.replace_with(edit self, written: [u8]) {
     claim if succeeds { result == written }
 
     found = on_disk.map(bytes => copy bytes)
-    if found is some(bytes) and found != @contents and bytes != written {
+    if found is some(bytes)
+        and found != @contents
+        and bytes != written
+        and not @attempts.has(bytes) {
       fail SaveFailure.changed_elsewhere
     }
 
@@ -94,10 +103,13 @@ fn PlanFile.replace_with(edit self, written: [u8]) {
   }) catch e {
     match e {
       SaveFailure(failure) => {
-        @contents = found
+        (@contents, @attempts) = (found, [])
         fail failure
       }
-      io.Error(error) => fail SaveFailure.failed("{error.unquoted()}")
+      io.Error(error) => {
+        @attempts.push_unique(copy written)
+        fail SaveFailure.failed("{error.unquoted()}")
+      }
     }
   }
 }
