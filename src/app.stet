@@ -303,9 +303,13 @@ pub fn App.delete(edit self) {
 // Applies the form's answers and closes it. If one can't be used, nothing changes.
 pub fn App.submit(edit self, form: Form) {
   claim if succeeds { @plan == form.applied_to(old @plan) } else { @plan == old @plan }
-  claim form.subject is :first_photo | :box_name(_)
-    or @plan == old @plan
-    or is_pushed(old @plan, old @past, @past)
+
+  // No form costs a step that could have been undone.
+  claim if form.subject is :first_photo | :box_name(_) or @plan == old @plan {
+    @past == old @past
+  } else {
+    is_pushed(old @plan, old @past, @past)
+  }
 
   changed = form.applied_to(@plan)
   @mode = :browsing
