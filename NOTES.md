@@ -5,9 +5,14 @@ The spec is a short brief. These are the readings that the program follows until
 
 - **What is the best crop?** The largest that honors every box and has room for the headline. Among equally large ones, it's the one most nearly centered on the things to keep, or on the photograph if there are none.
 - **Is room for the headline a must?** No. A smaller crop with room beats a larger one without. But if no crop has room, the largest is still suggested, and the screen says that the headline doesn't fit.
+- **Can a crop be too small to suggest?** No. A 1×1 gap between two boxes to leave out is suggested, and the boxes aren't named. And if a box marked whole takes the middle 4000×3000 of a 6000×4000 photograph, the square tile is a 1000×1000 piece of the margin, since the 4000×4000 one has no room for the headline. The alternative is a least size for each shape.
 - **What is a quiet spot?** The program never sees the picture, so it's a spot that no box overlaps.
 - **May a pinned crop break a box's rule?** Yes, since the spec promises that only of suggested crops. The editor is told which boxes it breaks.
 - **Does Ctrl-C keep a box or a crop that's still being placed?** Yes. It counts as unsaved work, so it's accepted before the question, as a step that can be undone.
+- **Does Ctrl-C keep what's typed in an open form?** No. It's dropped, as by Esc, and isn't asked about. The alternative is to accept the answers if they can be used.
+- **Should quitting look at the file again?** It doesn't. If someone replaces or deletes the file after a save, the screen still says "Saved in", and `q` quits without asking, though that work is then nowhere. The alternative is to read the file at `q`, and ask if it has changed.
+- **What should Alt and a letter do?** It's read as Esc and then that letter, so that a key which quickly follows Esc isn't lost. So Alt-D closes a form and deletes the selected box or shape, which `u` undoes. The alternative is to ignore Alt outside a form, and with it a key that comes within 50 ms of Esc.
+- **Should unsaved work outlive a closed terminal or a signal?** It doesn't. The alternative is a recovery file beside the plan.
 
 ## Rules that must always hold
 1. Every crop, suggested or pinned, lies inside the photograph, in whole pixels and at exactly the proportions that I asked for.
@@ -27,7 +32,8 @@ The spec is a short brief. These are the readings that the program follows until
 - Boxes have names that differ, and so do shapes. A box that isn't given one is called Box 1, Box 2 and so on.
 - A side of the photograph is from 1 to 1,000,000,000 pixels.
 - A new size for the photograph doesn't scale anything, and is refused if a box or a pinned crop wouldn't fit. A pinned shape has to be unpinned before its proportions change.
-- Nothing is written until the editor saves. `q` and Ctrl-C ask about unsaved work. A second Ctrl-C, a signal or closing the terminal drops it.
+- Nothing is written until the editor saves. `q` and Ctrl-C ask about unsaved work. Ctrl-C while that question is up drops it.
+- A folder that isn't there is noticed only at the first save, which fails until the folder is made.
 - A file that isn't a valid plan is left alone, and the program exits with 1. Ctrl-C exits with 130.
 - When a file is opened, only its pinned crops are taken from it. The other coordinates are worked out again.
-- If someone else has changed the file since it was opened or saved, a save is refused once, and the next one replaces it.
+- If someone else has changed the file since it was opened or saved, a save is refused once, and the next one replaces it, however much later that comes.

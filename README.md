@@ -76,20 +76,20 @@ The file is JSON, with the `photo`, its `boxes` and its `shapes`. Coordinates ar
 **The file.**
 - The saved text has all of the plan: the photograph, the boxes and their marks, and each shape's name, proportions, headline size, pin, crop, headline spot and boxes in the way.
 - That text is accepted when it's opened, and gives the same plan, with the same suggested crops. Any other file that's accepted keeps its boxes and its pins. Only a missing file starts a new plan, and opening writes nothing.
-- Only `s`, or `y` when quitting, writes the file, and what it writes is the plan that's being shown. A plan counts as saved only after a write that worked, or if the file had all of it when it was opened. A failed save keeps the plan, and sets a warning.
-- `q` and `y` quit only if the plan is saved. Ctrl-C asks first if it isn't, unless the photograph has no size yet or the question is already up.
+- Only `s`, or `y` when quitting, writes the file, and what it writes is the plan that's being shown. A plan counts as saved only after a write that worked, or if the file had all of it when it was opened. It stays that way even if someone else then replaces the file. A failed save keeps the plan, and sets a warning.
+- `q` and `y` quit only if the plan is saved. Ctrl-C asks first if it isn't, unless the photograph has no size yet or the question is already up. What's typed in an open form isn't yet part of the plan.
 - No file's contents can crash the code that decodes them and finds the crops, except by running out of stack or memory.
 
 **Where the proofs stop.** They begin at a key that has been decoded and end at the plan that's handed to the view, or the bytes that are handed to `io.update`. They take Stet's own libraries, such as JSON's, at their word. They're about calls that return, and don't show that the search ends. That's why `stet prove` lists `Shape.outcome` and a few readers as assumed to return: the claims name calls that the code has already made.
 
 ## What's only tested
 - Which of several equally large crops is chosen, and which quiet spot. Both are compared with a model that tries every rectangle of a small photograph.
-- The screen's numbers, names and warnings. As random keys edit, save, quit and reopen a plan, each screen is compared with what a model makes of the file's text.
+- The screen's numbers, names and warnings. As random keys edit, save, quit and reopen a plan, each screen is compared with what a model makes of the file's text. Names and numbers of every length are tried at 80 columns.
 - The picture and the previews, pixel by pixel for small photographs. Rounding to cells has one example.
 - That each key does its job, how far an arrow moves things, which plan redo has waiting, and that main passes the opened plan to the interface.
-- The disk: a full one, a power cut, a file that someone else has changed, and editors who save at once.
+- The disk: a full one, a power cut, a save that fails at any step, a file that someone else has changed, and editors who save at once.
 - That the interface doesn't crash, and that nothing hangs. Its ranges and indexes are checked as it runs.
-- Speed. A plan with 300 boxes and four shapes took up to 0.2 s to open and save, and each edit repeats that search. It grows quickly from there, to seconds for 600 small boxes.
+- Speed. Each edit, and each arrow key in a placement, repeats the search. That took about 0.01 s for 60 boxes and up to 0.6 s for 300. It grows quickly from there, to 3 s for 600 small boxes and 20 s for 1,000.
 
 ## The code
 | Modules in src/ | What they have |
