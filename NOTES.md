@@ -1,18 +1,7 @@
 # Notes
 
 ## Open questions
-The spec is a short brief. These are the readings that the program follows until the owner says otherwise.
-
-- **What is the best crop?** The largest that honors every box and has room for the headline. Among equally large ones, it's the one most nearly centered on the things to keep, or on the photograph if there are none.
-- **Is room for the headline a must?** No. A smaller crop with room beats a larger one without. But if no crop has room, the largest is still suggested, and the screen says that the headline doesn't fit.
-- **Can a crop be too small to suggest?** No. A 1×1 gap between two boxes to leave out is suggested, and the boxes aren't named. And if a box marked whole takes the middle 4000×3000 of a 6000×4000 photograph, the square tile is a 1000×1000 piece of the margin, since the 4000×4000 one has no room for the headline. The alternative is a least size for each shape.
-- **What is a quiet spot?** The program never sees the picture, so it's a spot that no box overlaps.
-- **May a pinned crop break a box's rule?** Yes, since the spec promises that only of suggested crops. The editor is told which boxes it breaks.
-- **Does Ctrl-C keep a box or a crop that's still being placed?** Yes. It counts as unsaved work, so it's accepted before the question, as a step that can be undone.
-- **Does Ctrl-C keep what's typed in an open form?** No. It's dropped, as by Esc, and isn't asked about. The alternative is to accept the answers if they can be used.
-- **Should quitting look at the file again?** It doesn't. If someone replaces or deletes the file after a save, the screen still says "Saved in", and `q` quits without asking, though that work is then nowhere. The alternative is to read the file at `q`, and ask if it has changed.
-- **What should Alt and a letter do?** It's read as Esc and then that letter, so that a key which quickly follows Esc isn't lost. So Alt-D closes a form and deletes the selected box or shape, which `u` undoes. The alternative is to ignore Alt outside a form, and with it a key that comes within 50 ms of Esc.
-- **Should unsaved work outlive a closed terminal or a signal?** It doesn't. The alternative is a recovery file beside the plan.
+None.
 
 ## Rules that must always hold
 1. Every crop, suggested or pinned, lies inside the photograph, in whole pixels and at exactly the proportions that I asked for.
@@ -21,10 +10,17 @@ The spec is a short brief. These are the readings that the program follows until
 4. The headline's spot is inside its crop, and covers nothing that I outlined.
 5. A crop that I pinned stays where I put it.
 6. The coordinates that are saved are the ones that I saw, and a failed save or an unreadable file doesn't cost me my work.
+7. A suggested crop is never less than three quarters as wide as the largest that honors every box. Within that limit it has room for the headline if any such crop has, and is the largest that does.
+8. Alt with a key never deletes, moves or unpins anything, and never closes the form that I'm typing in.
 
 ## Other rules
 - A new plan has three shapes: a 3:1 banner, a 1:1 tile and a 9:16 phone header, each with a headline. If the first question is dismissed, the photograph is 6000×4000.
 - Proportions are two whole numbers, and only their ratio counts. A 1200x630 shape may get a crop that's smaller than 1200 by 630.
+- Exactly three quarters of the width is enough, and nothing is rounded. If no crop that wide has room for the headline, the shape gets the crop that it would get with no headline. The screen then says "No room for the headline.", and the file has no spot for it.
+- Among equally large crops, the best is the one most nearly centered on the things to keep, or on the photograph if there are none.
+- If the boxes themselves leave only a small crop, even 1×1, it's still suggested, and they aren't named.
+- A pinned crop may be of any size, and may break a box's rule. The editor is told which boxes it breaks.
+- A quiet spot is one that no box overlaps, since the program never sees the picture.
 - A headline's size is a percentage of its crop's width and height, rounded up. It goes in the middle of the gap that leaves the widest margin around it.
 - A crop or a headline may touch a box's edge.
 - If several groups of boxes clash, groups are named until the boxes that are left allow a crop. A list that's too long for the screen is cut short there, but each of its boxes is marked in the list of boxes and named in the file.
@@ -33,6 +29,10 @@ The spec is a short brief. These are the readings that the program follows until
 - A side of the photograph is from 1 to 1,000,000,000 pixels.
 - A new size for the photograph doesn't scale anything, and is refused if a box or a pinned crop wouldn't fit. A pinned shape has to be unpinned before its proportions change.
 - Nothing is written until the editor saves. `q` and Ctrl-C ask about unsaved work. Ctrl-C while that question is up drops it.
+- Ctrl-C accepts a box or a crop that's still being placed before it asks, as a step that can be undone. It drops what's typed in an open form, as Esc does, and doesn't ask about that.
+- Unsaved work doesn't outlive a closed terminal or a signal.
+- Quitting doesn't look at the file again. If someone replaces or deletes it after a save, the screen still says "Saved in", and `q` quits without asking.
+- In a form, Alt with a key may edit the current field's text. Otherwise it does nothing. A key that follows Esc may be taken for Alt, but only within a tenth of a second.
 - A folder that isn't there is noticed only at the first save, which fails until the folder is made.
 - A file that isn't a valid plan is left alone, and the program exits with 1. Ctrl-C exits with 130.
 - When a file is opened, only its pinned crops are taken from it. The other coordinates are worked out again.
