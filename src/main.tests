@@ -4,6 +4,7 @@
 import sockets { FakeSignals }
 import system { FakeDisk, FakeEnv, FakeLog, FakeStdin, FakeStdout }
 import unix { FakeTerminal }
+import extra/tui
 import ./geometry
 import ./plan { Plan }
 
@@ -14,6 +15,10 @@ with Env = FakeEnv { vars: Map(), arguments: ["campus.json"] },
   Stdin = FakeStdin { input: [], stays_open: true },
   Stdout, Console = FakeStdout.new(),
   Terminal = FakeTerminal.new()
+
+const escape = "\x1b"
+const down = "\x1b[B"
+const leave_full_screen = "\x1b[?1049l"
 
 // Types a key each second, so that a frame is drawn after every one.
 fn run_typing(keys: Str) -> u8 {
@@ -83,4 +88,47 @@ test "the terminal is put back after SIGTERM" {
 test "it says so if there's no terminal" {
   Terminal.attached = false
   expect run_typing("") == 1 and Log.lines.any(line => line.contains("can't use the terminal"))
+}
+
+fn alt(key: Str) -> Text { "\x1b{key}" }
+
+// Types each group of keys at once, a second after the last, and returns the screen that's left.
+fn screen_after(groups: [Str]) -> tui.Frame {
+  run_as_written()
+  Stdout.out.clear()
+  for at, keys in groups { Stdin.after(1s * (at + 1), keys) }
+  Signals.after(1s * (groups.size + 1), :term)
+  _ = main()
+
+  var terminal = tui.Pane.new(80, 24, 0)
+  _ = terminal.push(Stdout.out.cut_bytes(leave_full_screen).0)
+  terminal.frame(0)
+}
+
+fn save_plan_with_tower() {
+  _ = screen_after(["6000x4000\r", "k\rTower\r", "e\t\x153700,700\t\x151100x1700\r", "s"])
+}
+
+test "Alt-D, Alt-Backspace and Alt-B leave a box's form open, and the box as it was" {
+  save_plan_with_tower()
+  editing = [down, "e", alt("d"), alt("\x7f"), alt("b")]
+  expect screen_after(editing).text().contains("Edit the box")
+
+  closed = screen_after(editing + [escape]).text()
+  expect closed.contains("Tower (keep) is 1100×1700 at 3700,700.") and not closed.contains("Edit")
+  expect not screen_after(editing + [escape, "d"]).text().contains("Tower")
+}
+
+test "Alt-D doesn't end a placement, and neither it nor Alt-P takes a pin away" {
+  save_plan_with_tower()
+  placing = ["\r", down, down, alt("d")]
+  screen = screen_after(placing).text()
+  expect screen.contains("crop 6000×2000 at 0,750.") and screen.contains("Enter done")
+
+  _ = screen_after(placing + ["\r", alt("p"), alt("d"), "s"])
+  expect saved_plan().shapes[0].pin == geometry.Rect { x: 0, y: 750, width: 6000, height: 2000 }
+}
+
+test "Alt-Esc doesn't close a form" {
+  expect screen_after(["640x", alt(escape)]).text().contains("640x ")
 }
