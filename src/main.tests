@@ -3,6 +3,7 @@
 // lost.
 import sockets { FakeSignals }
 import system { FakeDisk, FakeEnv, FakeLog, FakeStdin, FakeStdout }
+import tasks
 import unix { FakeTerminal }
 import extra/tui
 import ./geometry
@@ -18,7 +19,6 @@ with Env = FakeEnv { vars: Map(), arguments: ["campus.json"] },
 
 const escape = "\x1b"
 const down = "\x1b[B"
-const leave_full_screen = "\x1b[?1049l"
 
 // Types a key each second, so that a frame is drawn after every one.
 fn run_typing(keys: Str) -> u8 {
@@ -92,18 +92,26 @@ test "it says so if there's no terminal" {
 
 fn alt(key: Str) -> Text { "\x1b{key}" }
 
-// Types each group of keys at once, a second after the last, and returns the screen that's left.
-fn screen_after(groups: [Str]) -> tui.Frame {
+// Types a group of keys each second, and returns the screen that each group leaves.
+fn screens_after(groups: [Str]) -> List<tui.Frame> {
   run_as_written()
-  Stdout.out.clear()
-  for at, keys in groups { Stdin.after(1s * (at + 1), keys) }
+  for at, keys in groups { Stdin.after(1s * at + 500ms, keys) }
   Signals.after(1s * (groups.size + 1), :term)
-  _ = main()
-
-  var terminal = tui.Pane.new(80, 24, 0)
-  _ = terminal.push(Stdout.out.cut_bytes(leave_full_screen).0)
-  terminal.frame(0)
+  tasks.all(() => main(), () => watch_screen(groups.size)).1
 }
+
+fn watch_screen(seconds: Size) -> List<tui.Frame> {
+  var pane = tui.Pane.new(80, 24, 0)
+  List.filled_by(seconds, _ => {
+    _ = tasks.sleep(1s)
+    expect Terminal.mode is not :normal  // The program is still running.
+    _ = pane.push(copy Stdout.out)
+    Stdout.out.clear()
+    pane.frame(0)
+  })
+}
+
+fn screen_after(groups: [Str]) -> Text { screens_after(groups)[groups.size - 1].text() }
 
 fn save_plan_with_tower() {
   _ = screen_after(["6000x4000\r", "k\rTower\r", "e\t\x153700,700\t\x151100x1700\r", "s"])
@@ -112,23 +120,82 @@ fn save_plan_with_tower() {
 test "Alt-D, Alt-Backspace and Alt-B leave a box's form open, and the box as it was" {
   save_plan_with_tower()
   editing = [down, "e", alt("d"), alt("\x7f"), alt("b")]
-  expect screen_after(editing).text().contains("Edit the box")
+  expect screen_after(editing).contains("Edit the box")
 
-  closed = screen_after(editing + [escape]).text()
+  closed = screen_after(editing + [escape])
   expect closed.contains("Tower (keep) is 1100×1700 at 3700,700.") and not closed.contains("Edit")
-  expect not screen_after(editing + [escape, "d"]).text().contains("Tower")
+  expect not screen_after(editing + [escape, "d"]).contains("Tower")
 }
 
 test "Alt-D doesn't end a placement, and neither it nor Alt-P takes a pin away" {
   save_plan_with_tower()
   placing = ["\r", down, down, alt("d")]
-  screen = screen_after(placing).text()
+  screen = screen_after(placing)
   expect screen.contains("crop 6000×2000 at 0,750.") and screen.contains("Enter done")
 
   _ = screen_after(placing + ["\r", alt("p"), alt("d"), "s"])
   expect saved_plan().shapes[0].pin == geometry.Rect { x: 0, y: 750, width: 6000, height: 2000 }
 }
 
-test "Alt-Esc doesn't close a form" {
-  expect screen_after(["640x", alt(escape)]).text().contains("640x ")
+test "Alt-Esc doesn't close a form" { expect screen_after(["640x", alt(escape)]).contains("640x ") }
+
+// What terminals send for Alt and a key. Most put Esc before the key's own bytes, but some put a 3
+// inside a sequence. The sequences include keys that the program has no name for.
+fn alt_keys() -> List<Text> {
+  var all = List.filled_by(128, code => alt("{Char(u8(code))}")) + [alt("é")]
+  for last in "ABCDEFHMPZu".chars { all.append([alt("\x1b[{last}"), alt("\x1bO{last}")]) }
+  for last in "ABCDEFHP".chars { all.push("\x1b[1;3{last}") }
+  for number in 1..=6 { all.append([alt("\x1b[{number}~"), "\x1b[{number};3~"]) }
+  for code in [9, 13, 27, 100] { all.append(["\x1b[{code};3u", "\x1b[27;3;{code}~"]) }
+  all
+}
+
+// Everywhere that the editor can be, and the keys that get there.
+table Place       | keys: Str         | is_form: Bool {
+  on_a_shape      | ""                | false
+  on_a_box        | "\x1b[B"          | false
+  placing_a_crop  | "\r\x1b[B"        | false
+  placing_a_box   | "\x1b[B\r\x1b[B"  | false
+  drawing_a_box   | "w"               | false
+  quitting        | "q"               | false
+  naming_a_box    | "w\rOld oak"      | true
+  editing_a_box   | "\x1b[Be\t"       | true
+  editing_a_shape | "e"               | true
+  adding_a_shape  | "aLink card\t2:1" | true
+  sizing          | "z7000x5000"      | true
+}
+
+test "wherever Alt and a key are pressed, nothing changes but the text of a form's current field" {
+  place = each(Place.all)
+  save_plan_with_tower()
+  saved = copy Fs.files["campus.json"]
+
+  // After "pdu" there's a pin to lose, work to save, and a step each to undo and to redo.
+  pressed = alt_keys()
+  screens = screens_after(["pdu{place.keys}"] + pressed)
+  field_row = screens[0].cursor?.1
+  expect (field_row is not none) == place.is_form
+
+  var harmful = List<Text>()
+  for at, key in pressed {
+    (before, after) = (screens[at], screens[at + 1])
+    if after.cursor?.1 != before.cursor?.1
+        or lines_except(field_row, after) != lines_except(field_row, before) {
+      harmful.push(key)
+    }
+  }
+
+  expect harmful == [] and Fs.files["campus.json"] == saved
+}
+
+fn lines_except(row: Int?, screen: tui.Frame) -> List<Text> {
+  var lines = screen.text().lines().map(line => "{line}")
+  if row is some(at) { _ = lines.remove(at) }
+  lines
+}
+
+test "a key that comes a tenth of a second after Esc isn't taken for Alt" {
+  save_plan_with_tower()
+  Stdin.after(2500ms + 100ms, "d")
+  expect not screen_after([down, "e", escape]).contains("Tower")
 }
