@@ -1,7 +1,7 @@
 # Notes
 
 ## Open questions
-None.
+- **May the tenth of a second after Esc stretch while the program is busy?** It does. Keys that are typed during a search are read together when it ends, so Esc and the next key look like Alt however far apart they were, and both are ignored. That takes a search of over a tenth of a second, and so a few hundred boxes. Reading them as two keys would break rule 8. The alternative is to search in the background, so that keys are read as they come.
 
 ## Rules that must always hold
 1. Every crop, suggested or pinned, lies inside the photograph, in whole pixels and at exactly the proportions that I asked for.

@@ -43,6 +43,8 @@ The shaded part is what the selected shape's crop leaves out. The picture is rou
 | `u`, `r` | Undoes, or redoes |
 | `s`, `q` | Saves, or quits |
 
+Alt with another key does nothing, except that in a form it may edit the current field's text, as Alt-B, Alt-F and Alt-D do at a command line. A terminal sends Alt as Esc and then the key, so a key that follows Esc within a twentieth of a second is taken for Alt. So is one that's typed right behind Esc while the program is still busy with an earlier key, which takes hundreds of boxes to notice. Press the two again.
+
 The file is JSON, with the `photo`, its `boxes` and its `shapes`. Coordinates are pixels from the photograph's top left corner. A shape with no crop, or no spot for a headline, leaves that member out. This is the banner above:
 
 ```json
@@ -71,6 +73,7 @@ The file is JSON, with the `photo`, its `boxes` and its `shapes`. Coordinates ar
 - A form stores its answers, changes only what it's about, and never moves a pin. Reading the answers from the typed text is only tested.
 - A pin changes only by `p`, by accepting a placement, by deleting its shape, or by undo and redo. The first three touch only the selected shape. Pinning takes the crop that was suggested, and a placement is accepted as it's shown.
 - A box goes only by being deleted, or by undo and redo.
+- Outside a form, a key that's read as having Alt changes nothing, saves nothing and doesn't quit. Telling Alt from Esc, and what it does in a form, are only tested.
 - Undo brings back the plan from before the last change. The first size isn't a step of its own, and nor is a new box's name.
 
 **The file.**
@@ -87,6 +90,7 @@ The file is JSON, with the `photo`, its `boxes` and its `shapes`. Coordinates ar
 - The screen's numbers, names and warnings. As random keys edit, save, quit and reopen a plan, each screen is compared with what a model makes of the file's text. Names and numbers of every length are tried at 80 columns.
 - The picture and the previews, pixel by pixel for small photographs. Rounding to cells has one example.
 - That each key does its job, how far an arrow moves things, which plan redo has waiting, and that main passes the opened plan to the interface.
+- Alt. The whole program is sent what terminals send for Alt with some 200 keys, in forms, in placements, at the question on quitting and with a box or a shape selected.
 - The disk: a full one, a power cut, a save that fails at any step, a file that someone else has changed, and editors who save at once.
 - That the interface doesn't crash, and that nothing hangs. Its ranges and indexes are checked as it runs.
 - Speed. Each edit, and each arrow key in a placement, repeats the search. That took about 0.01 s for 60 boxes and up to 0.6 s for 300. It grows quickly from there, to 3 s for 600 small boxes and 20 s for 1,000.
@@ -99,4 +103,4 @@ The file is JSON, with the `photo`, its `boxes` and its `shapes`. Coordinates ar
 | shapes, plan | The outcome for each shape, kept in step with the boxes |
 | plan_json, plan_file | The saved file |
 | app, placing, forms | The state of the interface, and what the editor can do |
-| view, keys, drawing, report, main | The screen and the keys |
+| view, keys, keyboard, drawing, report, main | The screen and the keys |

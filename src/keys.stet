@@ -10,6 +10,11 @@ import ./plan_file { PlanFile }
 pub fn press(edit state: App, key: Key, mods: Mods) -> Bool {
   spec before = old state
 
+  // With Alt or any other modifier, a key does nothing at all.
+  claim if mods != :plain {
+    identical(state, before) and PlanFile.save never called and ui.quit never called
+  }
+
   // A pin stays where it is, unless the key is one that asks for it to change.
   claim state.plan.keeps_pins_of(before.plan) or match (before.mode, key) {
     (:browsing, :char('p')) => state.plan.differs_only_in_pin(before.plan, before.shape_at)

@@ -9,6 +9,7 @@ import system
 import terminal
 import extra/term_ui as ui
 import ./app { App }
+import ./keyboard { AltFilter }
 import ./keys
 import ./plan_file
 import ./view
@@ -34,13 +35,14 @@ const time_to_stop = 5s
 
 // Takes over the terminal, runs the view until it ends, and then puts the terminal back.
 fn run_on_screen(edit state: App) -> ui.Ending {
-  // With the mouse off, coordinates can be selected and copied. With Alt off, a key that quickly
-  // follows Esc isn't lost.
-  options = ui.Options { uses_mouse: false, uses_alt: false }
+  // With the mouse off, coordinates can be selected and copied.
+  options = ui.Options { uses_mouse: false }
   (ending, received) = terminal.full_screen(time_to_stop, screen => with ScreenIo = screen.io() {
-    ui.run(edit state, options, (edit draft, edit provider) => with ui.View = edit provider {
-      view.show(edit draft)
-    })
+    with ScreenIo = AltFilter {} {
+      ui.run(edit state, options, (edit draft, edit provider) => with ui.View = edit provider {
+        view.show(edit draft)
+      })
+    }
   })
 
   // If a signal stopped the program, it exits by that signal once main has returned.

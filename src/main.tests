@@ -137,6 +137,12 @@ test "Alt-D doesn't end a placement, and neither it nor Alt-P takes a pin away" 
   expect saved_plan().shapes[0].pin == geometry.Rect { x: 0, y: 750, width: 6000, height: 2000 }
 }
 
+test "Alt-B and Alt-D delete a word of a name" {
+  save_plan_with_tower()
+  screen = screen_after([down, "e gate", alt("b"), alt("d"), "clock\r"])
+  expect screen.contains("Tower clock (keep) is 1100×1700 at 3700,700.")
+}
+
 test "Alt-Esc doesn't close a form" { expect screen_after(["640x", alt(escape)]).contains("640x ") }
 
 // What terminals send for Alt and a key. Most put Esc before the key's own bytes, but some put a 3
