@@ -31,6 +31,8 @@ Suggested crop 6000×2000 at 0,550. Headline 2100×600 at 750,1250.
 ```
 The shaded part is what the selected shape's crop leaves out. The picture is rounded to character cells, and the numbers are exact.
 
+A suggested crop shrinks to make room for its headline, but never to less than three quarters of the width that the boxes allow. If that isn't enough, the shape gets the crop that it would with no headline, and the screen says "No room for the headline."
+
 | Key | What it does |
 |-|-|
 | `k` `x` `w` | Draws a box around something to keep, to leave out, or that may appear only whole |
@@ -63,7 +65,7 @@ The file is JSON, with the `photo`, its `boxes` and its `shapes`. Coordinates ar
 **Crops.** These hold of every plan, whether it was drawn or read from a file:
 - Every crop, suggested or pinned, lies inside the photograph, in whole pixels and at exactly its shape's proportions. A pinned shape's crop is its pin.
 - A suggested crop cuts through no box. It has all of each box marked keep, and none of one marked leave out.
-- If any such crop has room for the headline, the suggested one does, and it's the largest that does. Otherwise it's the largest of all.
+- It's at least three quarters as wide as the largest such crop. If any that wide has room for the headline, the suggested one does, and it's the largest that does. Otherwise it's the largest of all.
 - A shape goes without a crop only if none works. Unless the photograph itself is too small, boxes are then named, and those alone rule out every crop. Each belongs to a group that rules out every crop, but wouldn't without it. With all of them deleted, the shape gets a crop.
 - A headline's spot has the size that was asked for, lies inside its crop and overlaps no box. It's missing only if the crop has no such spot.
 - A box gets a warning just if it's named as in the way, or a pinned crop breaks its rule. Putting that on the screen is only tested.

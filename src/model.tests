@@ -82,3 +82,13 @@ pub fn working_crops(photo: Dimensions, ratio: Ratio, all: [MarkedBox]) -> List<
 
   found.filter(crop => all.all(each => honors(crop, each)))
 }
+
+// The width of the largest crop with room for the headline, unless that gives up more than a
+// quarter of the width that the boxes allow.
+pub fn width_with_room(photo: Dimensions, ratio: Ratio, share: Share, all: [MarkedBox]) -> Int? {
+  crops = working_crops(photo, ratio, all)
+  first = try crops.map(crop => crop.width).max()
+  with_room = crops.filter(crop => not quiet_spots(crop, share, all).is_empty())
+  second = try with_room.map(crop => crop.width).max()
+  if (first - second) * 4 > first { none } else { second }
+}

@@ -37,8 +37,11 @@ pub spec fn Shape.is_served_by(
     :suggested(framing) => @pin is none
       and works(framing.crop, photo, @ratio, boxes)
       and @has_right_headline(framing, boxes)
+      and @is_wide_enough(framing.crop, photo, boxes)
       and every other: Rect {
-        if works(other, photo, @ratio, boxes) { not @prefers(other, framing.crop, boxes) }
+        if works(other, photo, @ratio, boxes) and @is_wide_enough(other, photo, boxes) {
+          not @prefers(other, framing.crop, boxes)
+        }
       }
     :pinned(framing) => @pin == framing.crop and @has_right_headline(framing, boxes)
     :blocked(named) => @pin is none
@@ -60,7 +63,14 @@ spec fn Shape.has_right_headline(self, framing: Framing, boxes: [MarkedBox]) -> 
   @headline is some(share) and is_quiet(spot, framing.crop, share, boxes)
 }
 
-// Room for the headline comes first, and then size.
+// Whether it's at least three quarters as wide as every crop that works.
+spec fn Shape.is_wide_enough(self, crop: Rect, photo: Dimensions, boxes: [MarkedBox]) -> Bool {
+  every other: Rect {
+    if works(other, photo, @ratio, boxes) { 4 * crop.width >= 3 * other.width }
+  }
+}
+
+// Among the crops that are wide enough, room for the headline comes first, and then size.
 spec fn Shape.prefers(self, crop: Rect, rival: Rect, boxes: [MarkedBox]) -> Bool {
   if @has_room_in(crop, boxes) == @has_room_in(rival, boxes) {
     crop.width > rival.width
@@ -73,14 +83,26 @@ pub fn Shape.outcome(self, photo: Dimensions, boxes: [MarkedBox]) -> Outcome {
   proved require are_in_range(boxes) and if @pin is some(crop) { crop.is_in_range() }
   claim @is_served_by(result, photo, boxes)
 
+  // None of the picture is given up for a headline that then doesn't fit.
+  claim if result is :suggested(framing) and framing.headline is none {
+    every other: Rect {
+      if works(other, photo, @ratio, boxes) { framing.crop.width >= other.width }
+    }
+  }
+
   if @pin is some(crop) { return :pinned(@framed(crop, boxes)) }
-  if @headline is some(share) and best_crop_with_room(photo, @ratio, boxes, share) is some(crop) {
+  largest = best_crop(photo, @ratio, boxes) else {
+    if best_crop(photo, @ratio, []) is none { return :photo_too_small }
+    return :blocked(in_the_way(photo, @ratio, boxes))
+  }
+
+  if @headline is some(share)
+      and best_crop_with_room(photo, @ratio, boxes, share) is some(crop)
+      and 4 * crop.width >= 3 * largest.width {
     return :suggested(@framed(crop, boxes))
   }
 
-  if best_crop(photo, @ratio, boxes) is some(crop) { return :suggested(@framed(crop, boxes)) }
-  if best_crop(photo, @ratio, []) is none { return :photo_too_small }
-  :blocked(in_the_way(photo, @ratio, boxes))
+  :suggested(@framed(largest, boxes))
 }
 
 fn Shape.framed(self, crop: Rect, boxes: [MarkedBox]) -> Framing {

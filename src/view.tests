@@ -222,6 +222,46 @@ test "a shape's headline can be made too large for any crop" {
   expect editor.screen.contains("No room for the headline.")
 }
 
+// A file from when any crop with room for the headline beat a larger one without.
+const earlier_file = `
+  {
+    "photo": {"width": 6000, "height": 4000},
+    "boxes": [{
+      "name": "Choir",
+      "mark": "whole",
+      "area": {"x": 1000, "y": 500, "width": 4000, "height": 3000}
+    }],
+    "shapes": [{
+      "name": "Tile",
+      "ratio": {"width": 1, "height": 1},
+      "headline_percent": {"width": 60, "height": 15},
+      "pinned": false,
+      "crop": {"x": 0, "y": 1500, "width": 1000, "height": 1000},
+      "headline": {"x": 200, "y": 1925, "width": 600, "height": 150},
+      "in_the_way": []
+    }]
+  }
+  `
+
+test "a scrap that an earlier file suggested is worked out again, and saved with no headline" {
+  Fs.files["campus.json"] = copy earlier_file.bytes
+  var editor = opened_on_a_large_screen()
+  expect editor.screen.contains("Suggested crop 4000×4000 at 1000,0. No room for the headline.")
+  expect editor.screen.contains("Not yet saved")
+
+  editor.press("s")
+  [tile] = (on_disk() else panic("nothing was saved")).shapes else panic("it has one shape")
+  expect tile.crop == rect(1000, 0, 4000, 4000) and tile.headline is none and tile.in_the_way == []
+}
+
+test "a scrap that was pinned stays, with its headline, until it's unpinned" {
+  Fs.files["campus.json"] = earlier_file.replace(`"pinned": false`, `"pinned": true`).into_bytes()
+  var editor = opened_on_a_large_screen()
+  expect editor.screen.contains("Pinned crop 1000×1000 at 0,1500. Headline 600×150 at 200,1925.")
+  editor.press("p")
+  expect editor.screen.contains("Suggested crop 4000×4000 at 1000,0. No room for the headline.")
+}
+
 test "a pinned shape keeps its pin when it's edited, so its proportions can't change" {
   var editor = after_typing(["6000x4000\r", "p", "es\t{clear_field}4:1\r"])
   expect editor.screen.contains("Unpin this shape before")
