@@ -47,6 +47,8 @@ A suggested crop shrinks to make room for its headline, but never to less than t
 
 Alt with another key does nothing, except that in a form it may edit the current field's text, as Alt-B, Alt-F and Alt-D do at a command line. A terminal sends Alt as Esc and then the key, so a key that follows Esc within a twentieth of a second is taken for Alt. So is one that's typed right behind Esc while the program is still busy with an earlier key, which takes hundreds of boxes to notice. Press the two again.
 
+Nothing is written until you save, so closing the terminal drops unsaved work. Quitting doesn't look at the file again: if someone replaces or deletes it after you save, `q` still quits without asking.
+
 The file is JSON, with the `photo`, its `boxes` and its `shapes`. Coordinates are pixels from the photograph's top left corner. A shape with no crop, or no spot for a headline, leaves that member out. This is the banner above:
 
 ```json
