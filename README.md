@@ -45,7 +45,7 @@ A suggested crop shrinks to make room for its headline, but never to less than t
 | `u`, `r` | Undoes, or redoes |
 | `s`, `q` | Saves, or quits |
 
-Alt with another key does nothing, except that in a form it may edit the current field's text, as Alt-B, Alt-F and Alt-D do at a command line. A terminal sends Alt as Esc and then the key, so a key that follows Esc within a twentieth of a second is taken for Alt. So is one that's typed right behind Esc while the program is still busy with an earlier key, which takes hundreds of boxes to notice. Press the two again.
+Alt with another key does nothing, except that in a form it may edit the current field's text, as Alt-B, Alt-F and Alt-D do at a command line. A terminal sends Alt as Esc and then the key, so a key that follows Esc within a twentieth of a second is taken for Alt. With hundreds of boxes a search can take longer than that, and if you type Esc and another key before it ends, those are taken for Alt too.
 
 Nothing is written until you save, so closing the terminal drops unsaved work. Quitting doesn't look at the file again: if someone replaces or deletes it after you save, `q` still quits without asking.
 
