@@ -48,6 +48,9 @@ pub type App {
     @plan.keeps_pins_of(old @plan)
   }
 
+  // Only these can change an exception.
+  claim every pub method except [delete, undo, redo] { @plan.keeps_exceptions_of(old @plan) }
+
   // Only these can take a box away.
   claim every pub method except [delete, undo, redo] { @plan.boxes.size >= old @plan.boxes.size }
 
@@ -283,8 +286,7 @@ pub fn App.change_mark(edit self) {
 
 pub spec fn App.has_lost_just_its_selection_in(self, later: Plan) -> Bool {
   match @focus {
-    :boxes => @box_at < @plan.boxes.size
-      and later.is_made_of(@plan.photo, @plan.boxes.without(@box_at), @plan.shapes)
+    :boxes => later.lacks_only_box(@plan, @box_at)
     :shapes if @plan.shapes.is_empty() => later == @plan
     :shapes => @shape_at < @plan.shapes.size
       and later.is_made_of(@plan.photo, @plan.boxes, @plan.shapes.without(@shape_at))

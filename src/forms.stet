@@ -1,6 +1,7 @@
 // The dialogs in which the editor types names and numbers, and how their text is read.
 import unicode
 import ./boxes { MarkedBox }
+import ./exceptions { Exceptions }
 import ./geometry { Dimensions, Length, Offset, Ratio, Rect, max_length }
 import ./headline { Percent, Share }
 import ./plan { Misfit, Plan }
@@ -79,8 +80,10 @@ pub fn shape_form(at: Size, shape: Shape) -> Form {
 
 // Returns the plan with these answers in it.
 pub fn Form.applied_to(self, current: Plan) -> Plan {
-  // No form moves, adds or drops a pin.
-  claim if succeeds { result.keeps_pins_of(current) }
+  // No form moves, adds or drops a pin, or changes an exception.
+  claim if succeeds {
+    result.keeps_pins_of(current) and result.keeps_exceptions_of(current)
+  }
 
   // A form stores what was typed, and changes nothing but its subject.
   claim if succeeds {
@@ -111,6 +114,7 @@ pub fn Form.applied_to(self, current: Plan) -> Plan {
       ratio: @ratio(),
       headline: @share(),
       pin: current.shapes.get(at)?.pin,
+      exceptions: current.shapes.get(at)?.exceptions else Exceptions.empty(),
     })
   }
 }
@@ -125,6 +129,7 @@ pub fn blame(misfit: Misfit) -> BadAnswer {
       question: :ratio,
       message: "Unpin this shape before you change its proportions.",
     }
+    :stray_exception(_) => panic("no form changes a mark or an exception")
   }
 }
 

@@ -24,12 +24,20 @@ test "a form that's accepted as it was opened changes nothing" (
   ratio: Ratio,
   headline: Share?,
   mark: boxes.Mark,
+  exception: boxes.Mark?,
 ) {
   photo = Dimensions { width: max_length, height: max_length }
   if not photo.bounds().contains(area) { return }
 
   box = MarkedBox { name: "Clock tower", mark, area }
-  shape = Shape { name: "Card", ratio, headline, pin: ratio.unit().bounds() }
+  shape = Shape {
+    name: "Card",
+    ratio,
+    headline,
+    pin: ratio.unit().bounds(),
+    exceptions: Exceptions.of([exception]),
+  }
+
   current = Plan.new(photo, [box], [shape])
   expect box_form(0, box).applied_to(current) == current
   expect shape_form(0, shape).applied_to(current) == current

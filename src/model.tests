@@ -2,6 +2,7 @@
 // pixel. It's written from the rules in NOTES.md, and calls none of the program's code.
 import random { Rng }
 import ./boxes { Mark, MarkedBox }
+import ./exceptions { Exceptions }
 import ./geometry { Dimensions, Ratio, Rect }
 import ./headline { Share }
 
@@ -31,6 +32,21 @@ pub fn any_boxes(edit rng: Rng, photo: Dimensions) -> List<MarkedBox> {
       (1 + rng.below(min(photo.width - x, 4)), 1 + rng.below(min(photo.height - y, 4)))
     box([Mark.keep, :leave_out, :whole, :whole][rng.below(4)], x, y, width, height)
   })
+}
+
+// About a third of the boxes get one, which may equal the box's own mark.
+pub fn any_exceptions(edit rng: Rng, all: [MarkedBox]) -> Exceptions {
+  Exceptions.of(all.map(_ => [Mark.keep, :leave_out, :whole].get(rng.below(9))))
+}
+
+// The boxes as a shape with these exceptions has them.
+pub fn as_marked(all: [MarkedBox], exceptions: Exceptions) -> List<MarkedBox> {
+  var marked = copy all
+  for at in 0..marked.size {
+    if exceptions.get(at) is some(mark) { marked[at].mark = mark }
+  }
+
+  marked
 }
 
 // How many of the area's pixels are in the window.

@@ -13,7 +13,9 @@ pub type Plan {
   pub readonly outcomes: List<Outcome>,
 }
   claim @outcomes.size == @shapes.size
-  claim every at in 0..@shapes.size { @shapes[at].is_served_by(@outcomes[at], @photo, @boxes) }
+  claim every at in 0..@shapes.size {
+    @shapes[at].is_served_by(@outcomes[at], @photo, @shapes[at].exceptions.marking(@boxes))
+  }
   claim fit_together(@photo, @boxes, @shapes)
   // The outcomes depend on nothing else, so the same parts always make the same plan.
   claim every at in 0..@shapes.size { @outcomes[at] == @shapes[at].outcome(@photo, @boxes) }
@@ -23,6 +25,7 @@ pub spec fn fit_together(photo: Dimensions, boxes: [MarkedBox], shapes: [Shape])
   are_usable(boxes.map(box => box.name))
     and are_usable(shapes.map(shape => shape.name))
     and (every box in boxes { photo.bounds().contains(box.area) })
+    and (every shape in shapes { shape.exceptions.end() <= boxes.size })
     and every shape in shapes {
       if shape.pin is some(crop) { photo.bounds().contains(crop) and shape.ratio.matches(crop) }
     }
@@ -43,6 +46,32 @@ pub spec fn Plan.is_made_of(self, photo: Dimensions, boxes: [MarkedBox], shapes:
 pub spec fn Plan.keeps_pins_of(self, earlier: Plan) -> Bool {
   @shapes.size >= earlier.shapes.size
     and every at, shape in @shapes { shape.pin == earlier.shapes.get(at)?.pin }
+}
+
+// The same for its exceptions.
+pub spec fn Plan.keeps_exceptions_of(self, earlier: Plan) -> Bool {
+  @shapes.size >= earlier.shapes.size and every at, shape in @shapes {
+    if at < earlier.shapes.size {
+      shape.exceptions == earlier.shapes[at].exceptions
+    } else {
+      shape.exceptions.is_empty()
+    }
+  }
+}
+
+// Whether this box is gone, with its exceptions, and all else is as it was.
+pub spec fn Plan.lacks_only_box(self, earlier: Plan, gone: Int) -> Bool {
+  0 <= gone < earlier.boxes.size
+    and @photo == earlier.photo
+    and @boxes == earlier.boxes.without(gone)
+    and @shapes.size == earlier.shapes.size
+    and every at, shape in earlier.shapes {
+      @shapes[at] == Shape { ..shape, exceptions: @shapes[at].exceptions }
+        and every box_at in 0..@boxes.size {
+          @shapes[at].exceptions.get(box_at)
+            == shape.exceptions.get(if box_at < gone { box_at } else { box_at + 1 })
+        }
+    }
 }
 
 // Whether all is as it was, but for the box at this position, which may be a new last one.
@@ -76,6 +105,7 @@ pub type Misfit =
   | box_outside(Text)
   | pin_outside(Text)
   | pin_out_of_proportion(Text)
+  | stray_exception(Text)
 
 pub fn Misfit.message(self) -> Text {
   match self {
@@ -84,6 +114,7 @@ pub fn Misfit.message(self) -> Text {
     :box_outside(name) => "The box {name} doesn't fit inside the photograph."
     :pin_outside(name) => "The crop pinned for {name} doesn't fit inside the photograph."
     :pin_out_of_proportion(name) => "The crop pinned for {name} has the wrong proportions."
+    :stray_exception(name) => "The shape {name} has an exception for a box that isn't there."
   }
 }
 
@@ -103,6 +134,10 @@ pub fn Plan.new(photo: Dimensions, take boxes: List<MarkedBox>, take shapes: Lis
     crop = shape.pin else continue
     if not photo.bounds().contains(crop) { fail Misfit.pin_outside(shape.name) }
     if not shape.ratio.matches(crop) { fail Misfit.pin_out_of_proportion(shape.name) }
+  }
+
+  for shape in shapes {
+    if shape.exceptions.end() > boxes.size { fail Misfit.stray_exception(shape.name) }
   }
 
   outcomes = shapes.map(shape => shape.outcome(photo, boxes))
@@ -167,9 +202,10 @@ pub fn Plan.with_box(self, at: Size, box: MarkedBox) -> Plan {
 
 pub fn Plan.without_box(self, at: Size) -> Plan {
   require at < @boxes.size
-  claim result.is_made_of(@photo, @boxes.without(at), @shapes)
+  claim result.lacks_only_box(self, at)
 
-  Plan.new(@photo, @boxes[..at] + @boxes[at + 1..], copy @shapes) catch _ {
+  shapes = @shapes.map(shape => Shape { ..shape, exceptions: shape.exceptions.without_box(at) })
+  Plan.new(@photo, @boxes[..at] + @boxes[at + 1..], shapes) catch _ {
     panic("the other boxes still fit")
   }
 }
@@ -228,10 +264,11 @@ pub proof fn no_crop_does_harm(plan: Plan, at: Size) {
   }
 
   claim if plan.outcomes[at] is :suggested(framing) {
-    every box in plan.boxes {
+    every box_at, box in plan.boxes {
+      mark = plan.shapes[at].exceptions.get(box_at) else box.mark
       every x: Int, y: Int {
-        if box.area.has_pixel(x, y) and box.mark != :whole {
-          framing.crop.has_pixel(x, y) == (box.mark == :keep)
+        if box.area.has_pixel(x, y) and mark != :whole {
+          framing.crop.has_pixel(x, y) == (mark == :keep)
         }
       }
     }
@@ -251,27 +288,38 @@ pub proof fn no_headline_does_harm(plan: Plan, at: Size) {
   }
 }
 
+// The ninth rule in NOTES.md: what becomes of a shape doesn't depend on the other shapes at all.
+pub proof fn no_shape_affects_another(plan: Plan, at: Size, other: Plan, other_at: Size) {
+  require at < plan.shapes.size, other_at < other.shapes.size
+  require other.photo == plan.photo, other.boxes == plan.boxes
+  require other.shapes[other_at] == plan.shapes[at]
+  claim other.outcomes[other_at] == plan.outcomes[at]
+}
+
 // The editor is never sent after a box that isn't there, or left with no crop once she has deleted
 // all the boxes that were named.
 pub proof fn deleting_what_is_named_gives_a_crop(before: Plan, after: Plan, at: Size) {
-  require at < before.shapes.size, after.photo == before.photo, after.shapes == before.shapes
+  require at < before.shapes.size, at < after.shapes.size, after.photo == before.photo
+  require after.shapes[at] == Shape { ..before.shapes[at], exceptions: after.shapes[at].exceptions }
 
+  spec earlier = before.shapes[at].exceptions.marking(before.boxes)
+  spec left = after.shapes[at].exceptions.marking(after.boxes)
   claim if before.outcomes[at] is :blocked(named) {
-    every box in named { before.boxes.has(box) }
+    every box in named { earlier.has(box) }
   }
 
   claim if before.outcomes[at] is :blocked(named)
-      and every box in after.boxes { before.boxes.has(box) and not named.has(box) } {
+      and every box in left { earlier.has(box) and not named.has(box) } {
     after.outcomes[at] is :suggested(_)
   }
 
   // A crop that works but for the named boxes works outright once they're gone.
   ratio = before.shapes[at].ratio
   if before.outcomes[at] is :blocked(gone)
-      and every box in after.boxes { before.boxes.has(box) and not gone.has(box) } {
+      and every box in left { earlier.has(box) and not gone.has(box) } {
     prove every crop: Rect {
-      if works_except(crop, before.photo, ratio, before.boxes, gone) {
-        works(crop, after.photo, ratio, after.boxes)
+      if works_except(crop, before.photo, ratio, earlier, gone) {
+        works(crop, after.photo, ratio, left)
       }
     }
   }

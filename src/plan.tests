@@ -1,3 +1,4 @@
+import ./exceptions { Exceptions }
 import ./model { box, rect }
 
 fn campus() -> Plan { Plan.starter(Dimensions { width: 6000, height: 4000 }) }
@@ -33,4 +34,31 @@ test "names can't be blank or used twice" {
   expect campus().with_box(0, tower).with_box(1, tower) fails :name_taken(_)
   expect campus().with_box(0, MarkedBox { ..tower, name: " " }) fails :blank_name
   expect campus().with_shape(3, campus().shapes[0]) fails :name_taken("Wide banner")
+}
+
+// The phone header can't hold both boxes, so it may do without the second.
+fn with_an_exception() -> Plan {
+  plan = campus()
+    .with_box(0, box(:keep, 3700, 700, 1100, 1700))
+    .with_box(1, box(:keep, 1000, 1500, 800, 600))
+  plan.with_shape(2, Shape { ..plan.shapes[2], exceptions: Exceptions.of([none, :whole]) })
+}
+
+test "an exception frees its own shape, and changes no other" {
+  freed = with_an_exception()
+  plain = freed.with_shape(2, campus().shapes[2])
+  expect plain.outcomes[2] is :blocked(_)
+  expect freed.outcomes[2].framing()?.crop == rect(3125, 0, 2250, 4000)
+  expect freed.outcomes[..2] == plain.outcomes[..2]
+}
+
+test "an exception follows its box when another is deleted, and goes when its own is" {
+  expect with_an_exception().without_box(0).shapes[2].exceptions == Exceptions.of([:whole])
+  expect with_an_exception().without_box(1).shapes == campus().shapes
+}
+
+test "an exception has to have a box" {
+  expect campus().with_shape(2, with_an_exception().shapes[2]) fails :stray_exception(
+    "Phone header"
+  )
 }

@@ -1,16 +1,24 @@
 // The shapes that the photograph has to serve as, and what becomes of each.
 import ./blockers { in_the_way, is_in_a_conflict, rule_out_every_crop, works_except }
 import ./boxes { MarkedBox, are_in_range, works }
+import ./exceptions { Exceptions }
 import ./geometry { Dimensions, Ratio, Rect }
 import ./headline { Share, is_quiet, quiet_spot }
 import ./search { best_crop, best_crop_with_room }
 
 // `headline` is none for a shape that carries none. `pin` is a crop that was placed by hand.
-pub data Shape { name: Text, ratio: Ratio, headline: Share? = none, pin: Rect? = none }
+pub data Shape {
+  name: Text,
+  ratio: Ratio,
+  headline: Share? = none,
+  pin: Rect? = none,
+  exceptions: Exceptions = Exceptions.empty(),
+}
 
 // `headline` is none if the shape has no headline, or if the crop has no room for it.
 pub data Framing { crop: Rect, headline: Rect? }
 
+// The boxes that are in the way have the marks that the shape gives them.
 pub type Outcome = suggested(Framing) | pinned(Framing) | blocked(List<MarkedBox>) | photo_too_small
 
 pub fn Outcome.framing(self) -> Framing? {
@@ -26,7 +34,8 @@ pub fn Outcome.framing(self) -> Framing? {
   }
 }
 
-// All that the editor is promised about an outcome.
+// All that the editor is promised about an outcome, given the boxes as they're marked for this
+// shape.
 pub spec fn Shape.is_served_by(
   self,
   outcome: Outcome,
@@ -80,6 +89,13 @@ spec fn Shape.prefers(self, crop: Rect, rival: Rect, boxes: [MarkedBox]) -> Bool
 }
 
 pub fn Shape.outcome(self, photo: Dimensions, boxes: [MarkedBox]) -> Outcome {
+  proved require are_in_range(boxes) and if @pin is some(crop) { crop.is_in_range() }
+  claim @is_served_by(result, photo, @exceptions.marking(boxes))
+
+  @outcome_as_marked(photo, @exceptions.applied_to(boxes))
+}
+
+fn Shape.outcome_as_marked(self, photo: Dimensions, boxes: [MarkedBox]) -> Outcome {
   proved require are_in_range(boxes) and if @pin is some(crop) { crop.is_in_range() }
   claim @is_served_by(result, photo, boxes)
 

@@ -92,3 +92,14 @@ test "a headline costs a crop just what trying every rectangle says it may" (see
     expect outcome == Shape { name: "Any", ratio }.outcome(photo, all)
   }
 }
+
+test "an exception does for its shape just what the box's own mark would" (seed: u64) {
+  var rng = random.new(seed)
+  photo = model.any_photo(edit rng)
+  (ratio, share, all) =
+    (model.any_ratio(edit rng), model.any_share(edit rng), model.any_boxes(edit rng, photo))
+  (plain, exceptions) =
+    (Shape { name: "Any", ratio, headline: share }, model.any_exceptions(edit rng, all))
+  expect Shape { ..plain, exceptions }.outcome(photo, all)
+    == plain.outcome(photo, model.as_marked(all, exceptions))
+}
