@@ -98,7 +98,7 @@ pub spec fn stored_at<T: Exact>(items: [T], at: Int, item: T) -> [T] {
   if 0 <= at < items.size { items.with_item_at(at, item) } else { items + [item] }
 }
 
-// Why some parts don't make a plan. Each case has the name of the box or the shape.
+// Why some parts don't make a plan. Each case has the name of the box or the shape, or both.
 pub type Misfit =
   | blank_name
   | name_taken(Text)
@@ -106,6 +106,8 @@ pub type Misfit =
   | pin_outside(Text)
   | pin_out_of_proportion(Text)
   | stray_exception(Text)
+  | unknown_box(shape: Text, box: Text)
+  | two_exceptions(shape: Text, box: Text)
 
 pub fn Misfit.message(self) -> Text {
   match self {
@@ -115,6 +117,9 @@ pub fn Misfit.message(self) -> Text {
     :pin_outside(name) => "The crop pinned for {name} doesn't fit inside the photograph."
     :pin_out_of_proportion(name) => "The crop pinned for {name} has the wrong proportions."
     :stray_exception(name) => "The shape {name} has an exception for a box that isn't there."
+    :unknown_box(shape, box) =>
+      "The shape {shape} has an exception for {box}, but no box has that name."
+    :two_exceptions(shape, box) => "The shape {shape} has more than one exception for {box}."
   }
 }
 

@@ -1,10 +1,11 @@
 // The saved file. It has the coordinates for other programs to use, and all that's needed to carry
 // on editing. Suggested crops and headlines are worked out again when it's read.
 import json { Json }
-import ./boxes { MarkedBox }
+import ./boxes { Mark, MarkedBox }
+import ./exceptions { Exceptions }
 import ./geometry { Dimensions, Ratio, Rect }
 import ./headline { Share }
-import ./plan { Plan }
+import ./plan { Misfit, Plan }
 import ./shapes { Outcome, Shape }
 
 data SavedPlan { photo: Dimensions, boxes: List<MarkedBox>, shapes: List<SavedShape> }
@@ -15,13 +16,32 @@ data SavedShape {
   name: Text,
   ratio: Ratio,
   headline_percent: Share? = none,
+  // This is none for a shape that has none, so that the member is left out.
+  exceptions: List<SavedException>? = none,
   pinned: Bool = false,
   crop: Rect? = none,
   headline: Rect? = none,
   in_the_way: List<Text> = [],
 } where not pinned or crop is not none, "is pinned, but has no crop"
 
-// Whether this has the plan's photograph, its boxes and its shapes, pins included.
+data SavedException { box: Text, mark: Mark }
+
+// Whether these are just the shape's exceptions, each once, in any order.
+spec fn are_listed(exceptions: Exceptions, boxes: [MarkedBox], listed: [SavedException]) -> Bool {
+  (every at, box in boxes {
+    if exceptions.get(at) is some(mark) {
+      any each in listed { each.box == box.name and each.mark == mark }
+    }
+  })
+    and (every each in listed {
+      any at, box in boxes { each.box == box.name and exceptions.get(at) == each.mark }
+    })
+    and every at, each in listed {
+      every earlier in 0..at { listed[earlier].box != each.box }
+    }
+}
+
+// Whether this has the plan's photograph, its boxes and its shapes, with their pins and exceptions.
 spec fn SavedPlan.has_parts_of(self, current: Plan) -> Bool {
   @photo == current.photo
     and @boxes == current.boxes
@@ -30,6 +50,7 @@ spec fn SavedPlan.has_parts_of(self, current: Plan) -> Bool {
       @shapes[at].name == shape.name
         and @shapes[at].ratio == shape.ratio
         and @shapes[at].headline_percent == shape.headline
+        and are_listed(shape.exceptions, current.boxes, @shapes[at].listed())
         and @shapes[at].pinned == (shape.pin is not none)
         and if shape.pin is some(crop) { @shapes[at].crop == crop }
     }
@@ -74,7 +95,8 @@ pub data Decoded { plan: Plan, is_up_to_date: Bool }
 pub fn decode(bytes: [u8]) -> Decoded {
   claim never panics except ["deep recursion"]
 
-  // Any file that's accepted, even one that was written by hand, keeps its boxes and its pins.
+  // Any file that's accepted, even one that was written by hand, keeps its boxes, its pins and its
+  // exceptions.
   claim if succeeds {
     any saved: SavedPlan { saved.is_meant_by(bytes) and saved.has_parts_of(result.plan) }
   }
@@ -87,8 +109,11 @@ pub fn decode(bytes: [u8]) -> Decoded {
   }
 
   saved = json.decode_saved<SavedPlan>(bytes)
-  current = Plan.new(saved.photo, saved.boxes, saved.shapes.map(each => each.shape()))
-  Decoded { plan: current, is_up_to_date: SavedPlan.of(current) == saved }
+  current = Plan.new(saved.photo, saved.boxes, saved.shapes.map(each => each.shape(saved.boxes)))
+
+  // The plan has just the file's exceptions, whatever their order there.
+  is_up_to_date = SavedPlan.of(current).without_exceptions() == saved.without_exceptions()
+  Decoded { plan: current, is_up_to_date }
 }
 
 fn SavedPlan.of(current: Plan) -> SavedPlan {
@@ -97,16 +122,25 @@ fn SavedPlan.of(current: Plan) -> SavedPlan {
     boxes: current.boxes,
     shapes: List.filled_by(
       current.shapes.size,
-      at => SavedShape.of(current.shapes[at], current.outcomes[at]),
+      at => SavedShape.of(current.shapes[at], current.outcomes[at], current.boxes),
     ),
   }
 }
 
-fn SavedShape.of(shape: Shape, outcome: Outcome) -> SavedShape {
+fn SavedPlan.without_exceptions(self) -> SavedPlan {
+  SavedPlan { ..self, shapes: @shapes.map(shape => SavedShape { ..shape, exceptions: none }) }
+}
+
+fn SavedShape.of(shape: Shape, outcome: Outcome, boxes: [MarkedBox]) -> SavedShape {
   SavedShape {
     name: shape.name,
     ratio: shape.ratio,
     headline_percent: shape.headline,
+    exceptions: if shape.exceptions.is_empty() {
+      none
+    } else {
+      list_exceptions(shape.exceptions, boxes)
+    },
     pinned: outcome is :pinned(_),
     crop: outcome.framing()?.crop,
     headline: outcome.framing()?.headline,
@@ -114,16 +148,41 @@ fn SavedShape.of(shape: Shape, outcome: Outcome) -> SavedShape {
   }
 }
 
-fn SavedShape.shape(self) -> Shape {
+fn list_exceptions(exceptions: Exceptions, boxes: [MarkedBox]) -> List<SavedException> {
+  var listed = List<SavedException>()
+  for at, box in boxes {
+    if exceptions.get(at) is some(mark) { listed.push(SavedException { box: box.name, mark }) }
+  }
+
+  listed
+}
+
+fn SavedShape.shape(self, boxes: [MarkedBox]) -> Shape {
   Shape {
     name: @name,
     ratio: @ratio,
     headline: @headline_percent,
     pin: if @pinned { @crop } else { none },
+    exceptions: read_exceptions(@name, @listed(), boxes),
   }
 }
 
-// Saving a plan and opening it again changes nothing: no box, no pin and no suggested crop.
+fn SavedShape.listed(self) -> [SavedException] {
+  if @exceptions is some(listed) { listed } else { [] }
+}
+
+fn read_exceptions(shape: Str, listed: [SavedException], boxes: [MarkedBox]) -> Exceptions {
+  var marks: List<Mark?> = List.filled(boxes.size, none)
+  for each in listed {
+    at = boxes.find_where(box => box.name == each.box) else fail Misfit.unknown_box(shape, each.box)
+    if marks[at] is not none { fail Misfit.two_exceptions(shape, each.box) }
+    marks[at] = each.mark
+  }
+
+  Exceptions.of(marks)
+}
+
+// Saving a plan and opening it again changes nothing: no box, pin, exception or suggested crop.
 pub proof fn reopening_changes_nothing(original: Plan) {
   claim if encode(original) returns text and decode(text) returns reopened {
     reopened.plan == original and reopened.is_up_to_date

@@ -52,9 +52,55 @@ test "a plan reads back as it was" (seed: u64, name: Text) {
     photo,
     List.filled_by(marked.size, at => MarkedBox { ..marked[at], name: "{at} {name}" }),
     [
-      Shape { name: "Free", ratio, headline: share },
-      Shape { name: "Pinned", ratio, pin: model.working_crops(photo, ratio, []).last() },
+      Shape {
+        name: "Free",
+        ratio,
+        headline: share,
+        exceptions: model.any_exceptions(edit rng, marked),
+      },
+      Shape {
+        name: "Pinned",
+        ratio,
+        pin: model.working_crops(photo, ratio, []).last(),
+        exceptions: model.any_exceptions(edit rng, marked),
+      },
     ],
   )
   expect decode(encode(original)) == Decoded { plan: original, is_up_to_date: true }
+}
+
+const tower_is_whole = `{"box":"Tower","mark":"whole"}`
+const bins_are_kept = `{"box":"Bins","mark":"keep"}`
+
+// A file that's up to date if Thumb has these exceptions, since its crop is pinned.
+fn file_with(exceptions: [Str]) -> Text {
+  bins = `{"name":"Bins","mark":"leave_out","area":{"x":59,"y":39,"width":1,"height":1}}`
+  small_file
+    .replace(`"height":30}}`, `"height":30}},` + bins)
+    .replace(`"pinned":true`, `"exceptions":[` + exceptions.join(",") + `],"pinned":true`)
+}
+
+test "exceptions are read in any order, and saved in the order of the boxes" {
+  in_order = file_with([tower_is_whole, bins_are_kept])
+  decoded = decode(each(in_order, file_with([bins_are_kept, tower_is_whole])))
+  expect decoded.plan.shapes[2].exceptions == Exceptions.of([:whole, :keep])
+  expect decoded.is_up_to_date
+  expect encode(decoded.plan).words().list().join("") == in_order.replace("\n", "")
+}
+
+test "an empty list of exceptions is accepted, and left out of the next save" {
+  decoded = decode(file_with([]))
+  expect decoded.is_up_to_date and not encode(decoded.plan).contains("exceptions")
+}
+
+test "an exception has to name a box, and one that its shape hasn't named already" {
+  expect decode(file_with([tower_is_whole.replace("Tower", "tower")])) fails Misfit.unknown_box(
+    "Thumb",
+    "tower",
+  )
+  again = each(tower_is_whole, tower_is_whole.replace("whole", "keep"))
+  expect decode(file_with([tower_is_whole, bins_are_kept, again])) fails Misfit.two_exceptions(
+    "Thumb",
+    "Tower",
+  )
 }
