@@ -27,6 +27,9 @@ None.
 - A crop or a headline may touch a box's edge.
 - If several groups of boxes clash, groups are named until the boxes that are left allow a crop. A list that's too long for the screen is cut short there, but each of its boxes is marked in the list of boxes and named in the file.
 - A name that's too long for its row is cut short with an ellipsis, so that a box's numbers, a shape's "pinned" tag and an exception's star stay in view.
+- If a box with an exception is in the way, and the sentence that names those boxes doesn't fit, its names are cut short, to as little as 10 columns, before the list is.
+- In the list of boxes, a warning takes the place of the mark, so an exception's star follows the warning, as in `in the way*`.
+- With no shapes, the screen shows the boxes' own marks.
 - A box's middle pixel is at x plus half its width and y plus half its height, both rounded down.
 - An exception that has come to equal its box's own mark is still an exception, and has a star. `o` steps on from it.
 - A new box or shape has no exceptions, even under an old name.

@@ -100,6 +100,7 @@ pub fn App.selected_outcome(self) -> Outcome? { @shown().outcomes.get(@shape_at)
 
 spec fn App.selected_crop(self) -> Rect? { @selected_outcome()?.framing()?.crop }
 
+// It has its own mark, whatever the selected shape makes of it.
 pub fn App.selected_box(self) -> MarkedBox? {
   if @focus == :boxes { @shown().boxes[@box_at] } else { none }
 }

@@ -1,8 +1,7 @@
 // Draws the photograph's stand-in in character cells.
 import extra/tui { Frame, Style }
 import ./boxes { Mark, MarkedBox }
-import ./geometry { Rect }
-import ./plan { Plan }
+import ./geometry { Dimensions, Rect }
 import ./shapes { Framing, Outcome }
 
 // A terminal's cell is about twice as tall as it is wide.
@@ -76,10 +75,16 @@ fn scaled(start: Int, length: Int, pixels: Int, cells: Int) -> (Int, Int) {
 }
 
 // Draws the whole stand-in, with what the crop leaves out shaded.
-pub fn draw_photo(edit frame: Frame, current: Plan, outcome: Outcome?, selected: MarkedBox?) {
-  viewport = Viewport.fitting(current.photo.bounds(), all_cells(frame).grown(-1)) else return
+pub fn draw_photo(
+  edit frame: Frame,
+  photo: Dimensions,
+  boxes: [MarkedBox],
+  outcome: Outcome?,
+  selected: MarkedBox?,
+) {
+  viewport = Viewport.fitting(photo.bounds(), all_cells(frame).grown(-1)) else return
   outline(edit frame, viewport.cells.grown(1), thin_pen, faint)
-  frame.put(viewport.cells.left, viewport.cells.top - 1, " {current.photo} ", Style {})
+  frame.put(viewport.cells.left, viewport.cells.top - 1, " {photo} ", Style {})
 
   fill(edit frame, viewport.cells, "░", faint)
   if outcome?.framing() is some(framing) {
@@ -87,7 +92,7 @@ pub fn draw_photo(edit frame: Frame, current: Plan, outcome: Outcome?, selected:
     if framing.headline is some(spot) { draw_headline(edit frame, viewport.cells_of(spot)) }
   }
 
-  for box in current.boxes { draw_box(edit frame, viewport, box, is_selected: false) }
+  for box in boxes { draw_box(edit frame, viewport, box, is_selected: false) }
   if selected is some(box) { draw_box(edit frame, viewport, box, is_selected: true) }
 }
 

@@ -1,6 +1,7 @@
 // These draw small photographs at two columns and one row to a pixel, so that nothing is rounded.
 import random
 import ./model { rect }
+import ./plan { Plan }
 import ./shapes { Shape }
 
 fn any_plan(edit rng: random.Rng) -> Plan {
@@ -40,7 +41,7 @@ test "the stand-in outlines each box, and shades just what the crop leaves out" 
   current = any_plan(edit rng)
   framing = current.outcomes[0].framing()
   var frame = Frame.new((2 * current.photo.width + 2, current.photo.height + 2))
-  draw_photo(edit frame, current, current.outcomes[0], none)
+  draw_photo(edit frame, current.photo, current.boxes, current.outcomes[0], none)
   for y in 0..current.photo.height {
     for x in 0..current.photo.width {
       cells = cells_at(frame, 1, x, y)

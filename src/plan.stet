@@ -235,6 +235,16 @@ pub fn Plan.without_shape(self, at: Size) -> Plan {
   }
 }
 
+// The boxes as they're marked for this shape. In a plan with no shapes, they have their own marks.
+pub fn Plan.boxes_for(self, shape_at: Size) -> List<MarkedBox> {
+  shape = @shapes.get(shape_at) else return @boxes
+  shape.exceptions.applied_to(@boxes)
+}
+
+pub fn Plan.has_exception(self, shape_at: Size, box_at: Size) -> Bool {
+  @shapes.get(shape_at) is some(shape) and shape.exceptions.get(box_at) is not none
+}
+
 pub fn Plan.unused_box_name(self) -> Text {
   var number = @boxes.size + 1
   while @boxes.any(box => box.name == "Box {number}") { number += 1 }

@@ -1,22 +1,33 @@
 // Says in words what became of a shape.
+import extra/tui { Run }
 import ./boxes { MarkedBox }
 import ./plan { Plan }
 import ./shapes { Framing, Outcome, Shape }
 
-pub fn on_shape(current: Plan, at: Size) -> Text {
+const min_listed_name_columns = 10
+
+// The text will be wrapped into `columns` and `rows`.
+pub fn on_shape(current: Plan, at: Size, columns: Size, rows: Size) -> Text {
   shape = current.shapes.get(at) else return "There are no shapes. Press a to add one."
   match current.outcomes[at] {
     :suggested(framing) => "Suggested crop {framing.crop}. {on_headline(shape, framing)}"
     :pinned(framing) => "Pinned crop {framing.crop}. {on_headline(shape, framing)}"
-      + warnings(current.boxes, current.outcomes[at])
-    :blocked(named) => "No {shape.ratio} crop works. In the way: {listed(named)}."
+      + warnings(current.boxes_for(at), current.outcomes[at])
+    :blocked(named) => on_blockers(shape, named, current.boxes, columns, rows)
     :photo_too_small =>
       "The photograph is too small. An exact {shape.ratio} needs {shape.ratio.unit()}."
   }
 }
 
 // What follows a box's name.
-pub fn on_box(box: MarkedBox) -> Text { "({box.mark.title}) is {box.area}." }
+pub fn on_box(box: MarkedBox, is_exception: Bool) -> Text {
+  "({box.mark.title}{star(is_exception)}) is {box.area}."
+}
+
+// What follows a mark that's an exception, and the name of a shape that has any.
+pub fn star(is_exception: Bool) -> Str {
+  if is_exception { "*" } else { "" }
+}
 
 // A word or two, if the box is why an outcome isn't as it should be.
 pub fn trouble_with(box: MarkedBox, outcome: Outcome) -> Str? {
@@ -59,6 +70,29 @@ fn on_headline(shape: Shape, framing: Framing) -> Text {
   if shape.headline is none { "No headline." } else { "No room for the headline." }
 }
 
-fn listed(named: [MarkedBox]) -> Text {
-  named.map(box => "{box.name} ({box.mark.title})").join(", ")
+// Names the boxes in the way. If any has a star, long names are cut short until the list fits.
+fn on_blockers(
+  shape: Shape,
+  named: [MarkedBox],
+  all: [MarkedBox],
+  columns: Size,
+  rows: Size,
+) -> Text {
+  var starred = Set<Text>()
+  for at, box in all {
+    if shape.exceptions.get(at) is not none { starred.add(box.name) }
+  }
+
+  has_star = named.any(box => starred.has(box.name))
+  var name_columns = named.map(box => tui.display_width(box.name)).max() else 0
+  loop {
+    list = named.map(box => {
+      "{tui.truncate(box.name, name_columns)} ({box.mark.title}{star(starred.has(box.name))})"
+    })
+
+    text = "No {shape.ratio} crop works. In the way: {list.join(", ")}."
+    if not has_star or name_columns <= min_listed_name_columns { return text }
+    if tui.wrap([Run { text }], columns).size <= rows { return text }
+    name_columns = max(name_columns / 2, min_listed_name_columns)
+  }
 }

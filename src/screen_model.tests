@@ -1,7 +1,7 @@
 // What the screen should say, worked out from the text of a saved file. It reads that text as
 // another program would, with types of its own, and calls none of the program's code.
 import json { Json }
-import ./boxes { MarkedBox }
+import ./boxes { Mark, MarkedBox }
 import ./geometry { Dimensions, Rect }
 import ./model
 
@@ -11,11 +11,14 @@ pub data Entry {
   name: Text,
   ratio: Dimensions,
   headline_percent: Dimensions? = none,
+  exceptions: List<Exception>? = none,
   pinned: Bool,
   crop: Rect? = none,
   headline: Rect? = none,
   in_the_way: List<Text>,
 }
+
+pub data Exception { box: Text, mark: Mark }
 
 pub fn Document.parse(bytes: [u8]) -> Document { json.decode_strict<Document>(bytes) }
 
@@ -37,7 +40,8 @@ pub fn Document.expect_on(self, screen: Str, shape_at: Int, box_at: Int?) {
   expect lines[bottom + 1..status_at].join(" ") == @sentences_on(@shapes.get(shape_at))
 
   if box_at is some(at) and not lines[status_at].contains("before you quit?") {
-    expect lines[status_at].starts_with("{labeled(@boxes[at])} is {spelled(@boxes[at].area)}. ")
+    label = labeled(@boxes[at], @shapes.get(shape_at))
+    expect lines[status_at].starts_with("{label} is {spelled(@boxes[at].area)}. ")
   }
 
   if not @boxes.is_empty() {
@@ -62,7 +66,7 @@ fn inside_border(line: Str) -> Text {
 }
 
 fn Document.title_of(self, shape: Entry) -> Text {
-  title = "{shape.name} {shape.ratio.width}:{shape.ratio.height}"
+  title = "{shape.name}{if shape.exceptions is none { "" } else { "*" }} {shape.ratio.width}:{shape.ratio.height}"
   if not shape.pinned { return title }
   if @boxes.any(box => harm_to(box, shape) is not none) {
     "{title} pinned!"
@@ -95,37 +99,51 @@ fn Document.reason_for_no_crop(self, shape: Entry) -> Text {
     return "The photograph is too small. An exact {width}:{height} needs {smallest}."
   }
 
-  named = @boxes.filter(box => shape.in_the_way.has(box.name)).map(box => labeled(box))
+  named = @boxes.filter(box => shape.in_the_way.has(box.name)).map(box => labeled(box, shape))
   "No {width}:{height} crop works. In the way: {named.join(", ")}."
 }
 
 fn row_of(box: MarkedBox, selected: Entry?) -> Text {
-  (glyph, mark) = words_for(box)
+  (glyph, mark) = words_for(mark_of(box, selected))
   note = match selected {
     some(shape) if shape.in_the_way.has(box.name) => "in the way"
     some(shape) => harm_to(box, shape) else mark
     none => mark
   }
 
-  "{glyph} {box.name} {note}"
+  "{glyph} {box.name} {note}{star_of(box, selected)}"
 }
 
 // What the shape's crop does to the box that its mark forbids, by counting pixels.
 fn harm_to(box: MarkedBox, shape: Entry) -> Str? {
   crop = try shape.crop
-  if model.honors(crop, box) { return none }
-  if box.mark == :leave_out { return "showing" }
+  mark = mark_of(box, shape)
+  if model.honors(crop, MarkedBox { ..box, mark }) { return none }
+  if mark == :leave_out { return "showing" }
   if model.pixels_shown(box.area, crop) == 0 { "lost" } else { "cut" }
 }
 
-fn words_for(box: MarkedBox) -> (Str, Str) {
-  match box.mark {
+fn exception_for(box: MarkedBox, shape: Entry?) -> Mark? {
+  listed = try (try shape).exceptions
+  listed.first_where(each => each.box == box.name)?.mark
+}
+
+fn mark_of(box: MarkedBox, shape: Entry?) -> Mark { exception_for(box, shape) else box.mark }
+
+fn star_of(box: MarkedBox, shape: Entry?) -> Str {
+  if exception_for(box, shape) is none { "" } else { "*" }
+}
+
+fn words_for(mark: Mark) -> (Str, Str) {
+  match mark {
     :keep => ("█", "keep")
     :leave_out => ("×", "leave out")
     :whole => ("▒", "whole")
   }
 }
 
-fn labeled(box: MarkedBox) -> Text { "{box.name} ({words_for(box).1})" }
+fn labeled(box: MarkedBox, shape: Entry?) -> Text {
+  "{box.name} ({words_for(mark_of(box, shape)).1}{star_of(box, shape)})"
+}
 
 fn spelled(rect: Rect) -> Text { "{rect.width}×{rect.height} at {rect.x},{rect.y}" }

@@ -26,27 +26,31 @@ const first_box_advice = """
 // This runs several times for each key, so the state changes only inside a handler.
 pub fn show(edit state: App) {
   ui.with_size((columns, rows) => {
+    boxes = state.shown().boxes_for(state.shape_at)
+    selected: MarkedBox? = if state.focus == :boxes { boxes[state.box_at] } else { none }
     ui.row(height: :fill, () => {
       ui.canvas((edit frame) => {
         drawing.draw_photo(
           edit frame,
-          state.shown(),
+          state.shown().photo,
+          boxes,
           state.selected_outcome(),
-          state.selected_box(),
+          selected,
         )
       })
 
-      boxes_panel(state, columns)
+      boxes_panel(state, boxes, columns)
     })
 
     shapes_panel(state, columns, rows)
 
     // A long list of names mustn't crowd out the photograph. The list of boxes marks them all too.
-    ui.column(height: :at_most(max(rows / 5, 2)), () => {
-      ui.text(report.on_shape(state.shown(), state.shape_at))
+    report_rows = max(rows / 5, 2)
+    ui.column(height: :at_most(report_rows), () => {
+      ui.text(report.on_shape(state.shown(), state.shape_at, columns, report_rows))
     })
 
-    status_line(state, columns)
+    status_line(state, selected, columns)
   })
 
   ui.intercept_keys(event => event is :key(:char('c'), :ctrl) and keys.interrupt(edit state))
@@ -58,7 +62,7 @@ pub fn show(edit state: App) {
   }
 }
 
-fn status_line(state: App, columns: Size) {
+fn status_line(state: App, selected: MarkedBox?, columns: Size) {
   alert = Style { ..ui.theme().error, bold: true }
   if state.mode == :quitting {
     return ui.text("Save {state.file.name()} before you quit?", style: alert)
@@ -74,8 +78,9 @@ fn status_line(state: App, columns: Size) {
 
   gap = 2
   ui.row(gap: gap, () => {
-    if state.selected_box() is some(box) {
-      ui.label(fitted(box.name, " {report.on_box(box)}", columns - gap - tui.display_width(saving)))
+    if selected is some(box) {
+      facts = report.on_box(box, state.shown().has_exception(state.shape_at, state.box_at))
+      ui.label(fitted(box.name, " {facts}", columns - gap - tui.display_width(saving)))
     }
 
     ui.label(saving, style: ui.theme().muted, align: :right, width: :fill)
@@ -97,22 +102,26 @@ fn hint_line(hints: [keys.Hint]) {
   ui.styled_text(runs, wraps: false)
 }
 
-fn boxes_panel(state: App, columns: Size) {
-  boxes = state.shown().boxes
+fn boxes_panel(state: App, boxes: [MarkedBox], columns: Size) {
   outcome = state.selected_outcome()
   ui.with_size(width: :fixed(min(columns * 3 / 8, 40)), (_, rows) => {
     page = Page.around(state.box_at, boxes.size, max(rows - 2, 0))
     ui.panel(page.title("Boxes"), height: :fill, () => {
       if boxes.is_empty() { ui.text(first_box_advice, style: ui.theme().muted) }
       for at in page.first..page.end {
-        box_row(boxes[at], outcome, is_selected: state.focus == :boxes and at == state.box_at)
+        box_row(
+          boxes[at],
+          outcome,
+          is_exception: state.shown().has_exception(state.shape_at, at),
+          is_selected: state.focus == :boxes and at == state.box_at,
+        )
       }
     })
   })
 }
 
-fn box_row(box: MarkedBox, outcome: Outcome?, is_selected: Bool) {
-  look = drawing.look_of(box.mark)
+fn box_row(box: MarkedBox, outcome: Outcome?, is_exception: Bool, is_selected: Bool) {
+  (look, star) = (drawing.look_of(box.mark), report.star(is_exception))
   ui.row(gap: 1, () => {
     ui.label(look.glyph, style: Style { color: look.color })
     ui.label(
@@ -121,9 +130,9 @@ fn box_row(box: MarkedBox, outcome: Outcome?, is_selected: Bool) {
       width: :fill,
     )
     if outcome is some(known) and report.trouble_with(box, known) is some(trouble) {
-      ui.label(trouble, style: Style { ..ui.theme().error, bold: true })
+      ui.label("{trouble}{star}", style: Style { ..ui.theme().error, bold: true })
     } else {
-      ui.label(box.mark.title, style: ui.theme().muted)
+      ui.label("{box.mark.title}{star}", style: ui.theme().muted)
     }
   })
 }
@@ -160,19 +169,21 @@ fn Page.title(self, name: Str) -> Text {
 
 fn shape_tile(current: Plan, at: Size, style: Style, preview_rows: Size) {
   (shape, outcome) = (current.shapes[at], current.outcomes[at])
-  has_trouble = current.boxes.any(box => report.trouble_with(box, outcome) is not none)
+  boxes = current.boxes_for(at)
+  has_trouble = boxes.any(box => report.trouble_with(box, outcome) is not none)
   tag = if shape.pin is none { "" } else if has_trouble { " pinned!" } else { " pinned" }
   color = if has_trouble { ui.theme().error.color } else { style.color }
   ui.with_size(height: :fixed(1), (columns, _) => {
     // The tag outlasts even the proportions.
-    title = fitted(shape.name, " {shape.ratio}", columns - tag.size)
+    star = report.star(not shape.exceptions.is_empty())
+    title = fitted(shape.name, "{star} {shape.ratio}", columns - tag.size)
     ui.label(fitted(title, tag, columns), style: Style { ..style, color }, align: :center)
   })
 
   if outcome.framing() is some(framing) {
     ui.canvas(
       height: :fixed(preview_rows),
-      (edit frame) => drawing.draw_preview(edit frame, framing, current.boxes),
+      (edit frame) => drawing.draw_preview(edit frame, framing, boxes),
     )
   } else {
     ui.column(height: :fixed(preview_rows), () => {

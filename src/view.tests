@@ -1,6 +1,7 @@
 // A Session runs the view with no terminal.
 import random
 import system { FakeDisk }
+import ./exceptions { Exceptions }
 import ./geometry { Dimensions, Ratio, Rect, max_length }
 import ./model { rect }
 import ./plan_file { PlanFile }
@@ -387,7 +388,7 @@ fn expect_rules_hold(current: Plan) {
     crops = model.working_crops(
       current.photo,
       shape.ratio,
-      if shape.pin is none { current.boxes } else { [] },
+      if shape.pin is none { model.as_marked(current.boxes, shape.exceptions) } else { [] },
     )
     framing = current.outcomes[at].framing() else {
       expect crops.is_empty()
@@ -420,10 +421,11 @@ fn any_area(edit rng: random.Rng) -> Rect {
   rect(rng.below(limit), rng.below(limit), 1 + rng.below(limit), 1 + rng.below(limit))
 }
 
-test "no name pushes a number, a mark or a warning off a screen of 80 columns or more" (
+test "no name pushes a number, a mark, a star or a warning off a screen of 80 columns or more" (
   seed: u64,
   name: Text,
   mark: boxes.Mark,
+  exception: boxes.Mark?,
 ) {
   var rng = random.new(seed)
   (area, pin) = (any_area(edit rng), any_area(edit rng))
@@ -432,7 +434,12 @@ test "no name pushes a number, a mark or a warning off a screen of 80 columns or
   current = Plan.new(
     Dimensions { width: max_length, height: max_length },
     [box],
-    List.filled_by(3, at => Shape { name: "{at} {box.name}", ratio, pin }),
+    List.filled_by(3, at => Shape {
+      name: "{at} {box.name}",
+      ratio,
+      pin,
+      exceptions: Exceptions.of([exception]),
+    }),
   )
 
   var editor = Editor {
@@ -442,20 +449,23 @@ test "no name pushes a number, a mark or a warning off a screen of 80 columns or
 
   editor.press("")
   editor.press(down)
-  trouble = report.trouble_with(box, current.outcomes[0])
+  (shown, star) = (exception else mark, if exception is none { "" } else { "*" })
+  trouble = report.trouble_with(MarkedBox { ..box, mark: shown }, current.outcomes[0])
   lines = editor.screen.lines()
-  expect lines[1].ends_with(" {trouble else mark.title}│")
+  expect lines[1].ends_with(" {trouble else shown.title}{star}│")
   expect lines.any(line => line.starts_with("Pinned crop {pin}. No headline."))
-  expect lines[21].contains(" ({mark.title}) is {area}.") and lines[21].contains("Not yet saved")
+  expect lines[21].contains(" ({shown.title}{star}) is {area}.")
+    and lines[21].contains("Not yet saved")
 
   // A tile is too narrow for some proportions, but only ones far longer than a real shape's.
   tag = if trouble is none { " pinned" } else { " pinned!" }
-  ending = if pin.width < 100_000 and pin.height < 100_000 { " {ratio}{tag}" } else { tag }
+  ending = if pin.width < 100_000 and pin.height < 100_000 { "{star} {ratio}{tag}" } else { tag }
 
   // Each title ends where the next one's number starts, or at the border.
   top = lines.find_where(line => line.starts_with("╭ Shapes")) else panic("there's no panel")
   titles = lines[top + 1].replace("│", " │").words().list().join(" ")
   for next in ["1 B", "2 B", "│"] { expect titles.contains("{ending} {next}") }
+  expect titles.count("*") >= 3 * star.size
 }
 
 // Starts the program on whatever the file holds, with room on the screen for every word.
@@ -522,4 +532,85 @@ test "the screen shows the numbers and warnings that get saved, and so does the 
     expect_rules_hold(editor.state.shown())
     seen = shown
   }
+}
+
+// Starts the program on a file with these boxes, for a banner and a phone header.
+fn opened_with(all: [MarkedBox], banner: [boxes.Mark?] = [], phone: [boxes.Mark?] = []) -> Editor {
+  current = Plan.new(Dimensions { width: 6000, height: 4000 }, all, [
+    Shape {
+      name: "Banner",
+      ratio: Ratio { width: 3, height: 1 },
+      exceptions: Exceptions.of(banner),
+    },
+    Shape {
+      name: "Phone",
+      ratio: Ratio { width: 9, height: 16 },
+      exceptions: Exceptions.of(phone),
+    },
+  ])
+  Fs.files["campus.json"] = plan_json.encode(current).into_bytes()
+  reopened()
+}
+
+fn reopened() -> Editor {
+  (file, saved) = plan_file.open("campus.json")
+  var editor = Editor { state: App.new(file, saved), session: ui.Session.new((80, 24)) }
+  editor.press("")
+  editor
+}
+
+const tower = MarkedBox { name: "Tower", mark: :keep, area: rect(3700, 700, 1100, 1700) }
+const sign = MarkedBox { name: "Sign", mark: :keep, area: rect(1000, 1500, 800, 600) }
+
+const phone_with_exceptions = """
+         ┌ 6000×4000 ──────────────────────┐        ╭ Boxes ─────────────────────╮
+         │░░░░░░░░░░░░░░            ░░░░░░░│        │▒ Tower               whole*│
+         │░░░░░░░░░░░░░░            ░░░░░░░│        │× Sign            leave out*│
+         │░░░░░░░░░░░░░░      ╔Tow…╗░░░░░░░│        │                            │
+         │░░░░░░░░░░░░░░      ║    ║░░░░░░░│        │                            │
+         │░░░░░░×S…×░░░░      ║    ║░░░░░░░│        │                            │
+         │░░░░░░××××░░░░      ║    ║░░░░░░░│        │                            │
+         │░░░░░░░░░░░░░░      ╚════╝░░░░░░░│        │                            │
+         │░░░░░░░░░░░░░░            ░░░░░░░│        │                            │
+         │░░░░░░░░░░░░░░            ░░░░░░░│        │                            │
+         │░░░░░░░░░░░░░░            ░░░░░░░│        │                            │
+         │░░░░░░░░░░░░░░            ░░░░░░░│        │                            │
+         └─────────────────────────────────┘        ╰────────────────────────────╯
+  ╭ Shapes ──────────────────────────────────────────────────────────────────────╮
+  │              Banner 3:1                             Phone* 9:16              │
+  │       ···············████·····                         ·····                 │
+  │       ···············████·····                         ···▒▒                 │
+  │       ····███········████·····                         ·····                 │
+  │       ···············████·····                         ·····                 │
+  ╰──────────────────────────────────────────────────────────────────────────────╯
+  Suggested crop 2250×4000 at 2550,0. No headline.
+  Tower (whole*) is 1100×1700 at 3700,700.                    Saved in campus.json
+  ←→ shapes  ↑↓ boxes  Enter move  m mark  e edit  d delete
+  k x w draw box  a add shape  z size  u r undo, redo  s save  q quit
+  """
+
+test "the picture and the list have the selected shape's marks, and each preview has its own" {
+  var editor = opened_with([tower, sign], phone: [:whole, :leave_out])
+  editor.press("{right}{down}")
+  expect editor.screen.lines() == phone_with_exceptions.lines()
+}
+
+test "a box that has a warning in the list still has its star" {
+  var editor = opened_with([tower, sign], phone: [none, :keep])
+  editor.press(right)
+  expect editor.screen.contains("No 9:16 crop works. In the way: Tower (keep), Sign (keep*).")
+  _ = editor.checked_screen()
+  expect editor.screen.contains(" in the way*│") and editor.screen.contains(" in the way│")
+}
+
+test "no name pushes a star out of the boxes in the way" (seed: u64) {
+  var rng = random.new(seed)
+  named = [tower, sign].map(box => MarkedBox {
+    ..box,
+    name: box.name + ["s", " s", "校"][rng.below(3)].repeat(rng.below(300)),
+  })
+
+  var editor = opened_with(named, phone: [:keep, :keep])
+  editor.press(right)
+  expect editor.screen.contains("(keep*),") and editor.screen.contains("(keep*).")
 }
