@@ -41,6 +41,7 @@ A suggested crop shrinks to make room for its headline, but never to less than t
 | `p` | Pins the shape's crop where it is, or unpins it |
 | `e` | Edits a box's name and exact pixels, or a shape's name, proportions and headline size |
 | `m`, `d` | Changes a box's mark, or deletes the selected box or shape |
+| `o` | Steps the selected box's exception for the shape that's shown |
 | `a`, `z` | Adds a shape, or changes the photograph's size |
 | `u`, `r` | Undoes, or redoes |
 | `s`, `q` | Saves, or quits |

@@ -1,5 +1,6 @@
 // The state of the interface, and what the editor can do to it. Nothing here uses the terminal.
 import ./boxes { Mark, MarkedBox }
+import ./exceptions { next_exception }
 import ./forms { Form }
 import ./geometry { Dimensions, Rect }
 import ./placing { Direction, Pace }
@@ -49,7 +50,9 @@ pub type App {
   }
 
   // Only these can change an exception.
-  claim every pub method except [delete, undo, redo] { @plan.keeps_exceptions_of(old @plan) }
+  claim every pub method except [change_exception, delete, undo, redo] {
+    @plan.keeps_exceptions_of(old @plan)
+  }
 
   // Only these can take a box away.
   claim every pub method except [delete, undo, redo] { @plan.boxes.size >= old @plan.boxes.size }
@@ -283,6 +286,22 @@ pub fn App.change_mark(edit self) {
   @accept(@plan.with_box(@box_at, MarkedBox { ..box, mark }) catch _ {
     panic("the box hasn't moved")
   })
+}
+
+// Steps the selected shape's exception for the selected box.
+pub fn App.change_exception(edit self) {
+  proved require @mode is :browsing
+  claim if old @focus == :boxes and old @shape_at < old @plan.shapes.size {
+    @plan != old @plan and @plan.differs_only_in_exception(old @plan, old @shape_at, old @box_at)
+  } else {
+    @plan == old @plan
+  }
+
+  box = @selected_box() else return
+  shape = @plan.shapes.get(@shape_at) else return
+  mark = next_exception(shape.exceptions.get(@box_at), box.mark)
+  changed = Shape { ..shape, exceptions: shape.exceptions.with_mark(@box_at, mark) }
+  @accept(@plan.with_shape(@shape_at, changed) catch _ { panic("the box may have this exception") })
 }
 
 pub spec fn App.has_lost_just_its_selection_in(self, later: Plan) -> Bool {

@@ -62,3 +62,16 @@ pub spec fn Exceptions.marking(self, boxes: [MarkedBox]) -> [MarkedBox] {
     none => boxes[at]
   })
 }
+
+// The exception that `o` goes on to, for a box with this mark of its own.
+pub fn next_exception(current: Mark?, own: Mark) -> Mark? {
+  next = following(current)
+  if next == own { following(next) } else { next }
+}
+
+table following(exception: Mark?) -> Mark? {
+  none             => :whole
+  some(:whole)     => :leave_out
+  some(:leave_out) => :keep
+  some(:keep)      => none
+}

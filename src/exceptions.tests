@@ -13,3 +13,19 @@ test "deleting a box deletes its exception, and the others follow their boxes" {
   expect all.without_box(3) == Exceptions.of([:whole, none, :keep])
   expect all.without_box(4) == all
 }
+
+// The exceptions that `o` goes through, starting from none.
+fn round_for(own: Mark) -> List<Mark> {
+  var round = List<Mark>()
+  while next_exception(round.last(), own) is some(mark) { round.push(mark) }
+  round
+}
+
+expect round_for(:keep) == [:whole, :leave_out]
+expect round_for(:leave_out) == [:whole, :keep]
+expect round_for(:whole) == [:leave_out, :keep]
+
+test "an exception that has come to equal the box's own mark is stepped on from" {
+  expect next_exception(:whole, :whole) == :leave_out
+  expect next_exception(:keep, :keep) is none
+}

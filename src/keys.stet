@@ -34,6 +34,15 @@ pub fn press(edit state: App, key: Key, mods: Mods) -> Bool {
     else => false
   }
 
+  // And every exception.
+  claim state.plan.keeps_exceptions_of(before.plan) or match (before.mode, key) {
+    (:browsing, :char('o')) => before.focus == :boxes
+      and state.plan.differs_only_in_exception(before.plan, before.shape_at, before.box_at)
+    (:browsing, :char('d') | :delete) => before.has_lost_just_its_selection_in(state.plan)
+    (:browsing, :char('u') | :char('r')) => true
+    else => false
+  }
+
   // Enter accepts a placement just as it's shown.
   claim if before.mode is :placing(_) and key == :enter and mods == :plain {
     state.plan == before.shown()
@@ -96,6 +105,7 @@ fn press_while_browsing(edit state: App, key: Key) -> Bool {
     :char('p') => state.toggle_pin()
     :char('e') => state.open_form()
     :char('m') => state.change_mark()
+    :char('o') => state.change_exception()
     :char('d') | :delete => state.delete()
     :char('a') => state.show_form(forms.new_shape_form(state.plan.shapes.size))
     :char('z') => state.show_form(forms.photo_form())
@@ -191,7 +201,9 @@ pub fn form_hints(form: Form) -> List<Hint> {
 fn selection_hints(state: App) -> List<Hint> {
   (change, delete) = (hint("e", "edit"), hint("d", "delete"))
   if state.focus == :boxes {
-    return [hint("Enter", "move"), hint("m", "mark"), change, delete]
+    (move, mark) = (hint("Enter", "move"), hint("m", "mark"))
+    if state.plan.shapes.is_empty() { return [move, mark, change, delete] }
+    return [move, mark, hint("o", "exception"), change, delete]
   }
 
   outcome = state.selected_outcome() else return []

@@ -14,7 +14,8 @@ import ./keys
 import ./plan_file
 import ./view
 
-// Only a key can ask for these. All of App's other methods leave every pin where it is.
+// Only a key can ask for these. All of App's other methods leave every pin and exception as it is.
+claim never uses App.change_exception except [keys.press]
 claim never uses App.toggle_pin except [keys.press]
 claim never uses App.delete except [keys.press]
 claim never uses App.undo except [keys.press]

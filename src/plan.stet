@@ -93,6 +93,16 @@ pub spec fn Plan.differs_only_in_pin(self, earlier: Plan, at: Int) -> Bool {
     and @shapes[at] == Shape { ..shape, pin: @shapes[at].pin }
 }
 
+// The same for one shape's exception for one box.
+pub spec fn Plan.differs_only_in_exception(self, earlier: Plan, at: Int, box_at: Int) -> Bool {
+  @differs_only_in_shape(earlier, at)
+    and earlier.shapes.get(at) is some(shape)
+    and @shapes[at] == Shape { ..shape, exceptions: @shapes[at].exceptions }
+    and every other in 0..@boxes.size {
+      other == box_at or @shapes[at].exceptions.get(other) == shape.exceptions.get(other)
+    }
+}
+
 // The same items in the same order, but with `item` at this position, which may be a new last one.
 pub spec fn stored_at<T: Exact>(items: [T], at: Int, item: T) -> [T] {
   if 0 <= at < items.size { items.with_item_at(at, item) } else { items + [item] }

@@ -6,7 +6,7 @@ import ./geometry { Dimensions, Ratio, Rect, max_length }
 import ./model { rect }
 import ./plan_file { PlanFile }
 import ./plan_json
-import ./screen_model { Document }
+import ./screen_model { Document, Exception }
 import ./shapes { Shape }
 
 with Fs, Disk, FileInfo, FileControl = FakeDisk.new()
@@ -277,7 +277,7 @@ test "every shape can be deleted" {
 
 test "each change is undone and redone in one step" {
   var editor = after_typing(["6000x4000\r"]), plans = List<Plan>()
-  for keys in ["k{left}{left}\rTower\r", "m", "{left}\r{up}\r", "d", "z7000x5000\r"] {
+  for keys in ["k{left}{left}\rTower\r", "m", "o", "o", "{left}\r{up}\r", "d", "z7000x5000\r"] {
     plans.push(editor.state.plan)
     editor.press(keys)
   }
@@ -289,7 +289,7 @@ test "each change is undone and redone in one step" {
     expect editor.state.plan == earlier
   }
 
-  editor.press("rrrrrr")
+  editor.press("r".repeat(plans.size + 1))
   expect editor.state.plan == last
 }
 
@@ -373,6 +373,8 @@ const wandering_keys: List<Text> = [
   "x",
   "w",
   "m",
+  "o",
+  "o",
   "p",
   "d",
   "u",
@@ -480,7 +482,7 @@ fn opened_on_a_large_screen() -> Editor {
 fn any_apt_keys(edit rng: random.Rng, mode: app.Mode) -> Text {
   choices: List<Text> = match mode {
     :browsing => [up, down, left, right, right, "\r", "\x03"]
-      + "kxwwppmeeazdurssq".char_list().map(key => "{key}")
+      + "kxwwppmoooeeazdurssq".char_list().map(key => "{key}")
     :placing(_) => [up, down, left, right].map(arrow => arrow.repeat(1 + rng.below(5)))
       + [" ", " {left}{left}", "\r", "\r", "\r", escape, "\x03"]
     :answering(form) if form.problem.is_empty() => [
@@ -585,7 +587,7 @@ const phone_with_exceptions = """
   ╰──────────────────────────────────────────────────────────────────────────────╯
   Suggested crop 2250×4000 at 2550,0. No headline.
   Tower (whole*) is 1100×1700 at 3700,700.                    Saved in campus.json
-  ←→ shapes  ↑↓ boxes  Enter move  m mark  e edit  d delete
+  ←→ shapes  ↑↓ boxes  Enter move  m mark  o exception  e edit  d delete
   k x w draw box  a add shape  z size  u r undo, redo  s save  q quit
   """
 
@@ -613,4 +615,104 @@ test "no name pushes a star out of the boxes in the way" (seed: u64) {
   var editor = opened_with(named, phone: [:keep, :keep])
   editor.press(right)
   expect editor.screen.contains("(keep*),") and editor.screen.contains("(keep*).")
+}
+
+fn Editor.crops(self) -> List<Rect?> {
+  @state.plan.outcomes.map(outcome => outcome.framing()?.crop)
+}
+
+// What the list of boxes has after this name.
+fn Editor.listed_as(self, name: Str) -> Text {
+  line =
+    @screen.lines().first_where(each => each.contains(" {name}  ")) else panic("it's not listed")
+  (line.cut_text(" {name}  ").1 else "").trim_suffix("│").trim()
+}
+
+// Phone is shown, and Sign is selected.
+fn with_the_sign_whole_for_the_phone() -> Editor {
+  var editor = opened_with([tower, sign])
+  expect editor.crops() == [rect(0, 550, 6000, 2000), none]
+  editor.press("{right}{down}{down}o")
+  editor
+}
+
+test "an exception frees one shape, leaves the other alone, and is saved" {
+  var editor = with_the_sign_whole_for_the_phone()
+  expect editor.listed_as("Sign") == "whole*"
+  expect editor.crops() == [rect(0, 550, 6000, 2000), rect(3125, 0, 2250, 4000)]
+
+  editor.press("{left}s")
+  expect editor.listed_as("Sign") == "keep"
+  saved = on_disk() else panic("nothing was saved")
+  expect saved.shapes.map(shape => shape.exceptions)
+    == [none, [Exception { box: "Sign", mark: :whole }]]
+  expect saved.boxes == [tower, sign]
+  expect reopened().state.plan == editor.state.plan and reopened().screen == editor.screen
+}
+
+test "an exception outlasts a new name and another box, and comes back with its own" {
+  var editor = with_the_sign_whole_for_the_phone()
+  editor.press("e{clear_field}Gate\r{up}d")
+  expect editor.listed_as("Gate") == "whole*" and editor.crops()[1] == rect(1875, 0, 2250, 4000)
+
+  editor.press("du")
+  expect editor.listed_as("Gate") == "whole*"
+
+  editor.press("{down}dk\rGate\r")
+  expect editor.listed_as("Gate") == "keep" and not editor.screen.contains("*")
+}
+
+test "an exception outlasts every other edit of its box and its shape" {
+  var editor = with_the_sign_whole_for_the_phone()
+  for keys in [
+    "\r{left} {down}\r",
+    "w\rDean\r",
+    "z7000x5000\r",
+    "{right}e{clear_field}Tall\t{clear_field}1:2\r",
+    "p",
+    "\r{left}\r",
+    "p",
+    "aCard\t2:1\r",
+    "{left}{left}d",
+  ] {
+    before = copy editor.state.plan
+    editor.press(keys)
+    expect editor.state.plan != before and editor.state.plan.boxes[1].mark == :keep
+    expect editor.state.plan.shapes.filter_map(shape => shape.exceptions.get(1)) == [:whole]
+  }
+
+  expect editor.listed_as("Sign") == "whole*" and editor.screen.contains("Tall* 1:2")
+}
+
+test "a shape's exceptions go and come back with it, and a new shape of that name has none" {
+  var editor = with_the_sign_whole_for_the_phone()
+  editor.press("{right}du")
+  expect editor.screen.contains("Phone* 9:16")
+  editor.press("{right}daPhone\t9:16\r")
+  expect editor.screen.contains("Phone 9:16") and not editor.screen.contains("*")
+}
+
+const students = MarkedBox { name: "Students", mark: :whole, area: rect(4000, 3000, 1200, 800) }
+
+test "o skips the box's own mark, and m changes that mark but not the exception" {
+  var editor = opened_with([students])
+  editor.press("{right}{down}o")
+  expect editor.listed_as("Students") == "leave out*"
+  expect editor.crops() == [rect(0, 1000, 6000, 2000), rect(1750, 0, 2250, 4000)]
+
+  editor.press("o")
+  expect editor.listed_as("Students") == "keep*"
+  expect editor.crops() == [rect(0, 1000, 6000, 2000), rect(3475, 0, 2250, 4000)]
+
+  editor.press("m")
+  expect editor.state.plan.boxes[0].mark == :keep and editor.listed_as("Students") == "keep*"
+  expect editor.crops() == [rect(0, 2000, 6000, 2000), rect(3475, 0, 2250, 4000)]
+}
+
+test "o does nothing with no box selected, with no shapes, or in a placement" {
+  var editor = opened_with([tower, sign])
+  editor.press(each("", "{down}{right}", "dd{down}", "{down}\r"))
+  before = copy editor.screen
+  editor.press("o")
+  expect editor.screen == before and not before.contains("o exception")
 }
