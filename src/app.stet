@@ -1,5 +1,5 @@
 // The state of the interface, and what the editor can do to it. Nothing here uses the terminal.
-import ./boxes { Mark, MarkedBox }
+import ./boxes { Mark, MarkedBox, next_own_mark }
 import ./exceptions { next_exception }
 import ./forms { Form }
 import ./geometry { Dimensions, Rect }
@@ -278,14 +278,29 @@ pub fn App.open_form(edit self) {
   })
 }
 
+// Steps the selected box's own mark.
 pub fn App.change_mark(edit self) {
   proved require @mode is :browsing
 
+  // It's refused, with a warning, just if a shape trims the box.
+  claim if old @focus == :boxes {
+    if any shape in old @plan.shapes { shape.exceptions.get(old @box_at) == :trim } {
+      @plan == old @plan and not @warning.is_empty()
+    } else {
+      @plan != old @plan
+    }
+  }
+
   box = @selected_box() else return
-  mark = Mark.all[(Int(box.mark) + 1) % Mark.all.size]
-  @accept(@plan.with_box(@box_at, MarkedBox { ..box, mark }) catch _ {
-    panic("the box hasn't moved")
-  })
+  changed = @plan.with_box(@box_at, MarkedBox {
+    ..box,
+    mark: next_own_mark(box.mark),
+  }) catch misfit {
+    @warning = misfit.message()
+    return
+  }
+
+  @accept(changed)
 }
 
 // Steps the selected shape's exception for the selected box.

@@ -54,7 +54,7 @@ pub fn in_the_way(photo: Dimensions, ratio: Ratio, boxes: [MarkedBox]) -> List<M
 
   // The last box of each conflict is set aside. With the things to keep first, they stay, so that
   // everything that clashes with one of them is named.
-  var left = boxes.sorted_by(box => box.mark != :keep), named = List<MarkedBox>()
+  var left = boxes.sorted_by(box => not box.mark.is_kept), named = List<MarkedBox>()
   while find_conflict(photo, ratio, left) is some(conflict) {
     invariant every box in left { boxes.has(box) }
     invariant every box in named { is_in_a_conflict(box, photo, ratio, boxes) }

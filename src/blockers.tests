@@ -16,6 +16,12 @@ test "everything that overlaps a thing to keep is named, whichever was drawn fir
   expect in_the_way(campus, phone, [bins, dean, tower, crane]) == [bins, tower, crane]
 }
 
+test "so is everything that covers the middle of a trimmed box, but not the rest of it" {
+  (bins, crane) = (box(:leave_out, 1200, 200, 99, 99), box(:leave_out, 1250, 250, 1, 1))
+  (library, van) = (box(:trim, 1000, 0, 501, 501), box(:leave_out, 1000, 0, 99, 99))
+  expect in_the_way(campus, phone, [bins, van, crane, library]) == [bins, crane, library]
+}
+
 test "a whole box is named if keeping something drags it in" {
   (tower, crowd) = (box(:keep, 1000, 0, 500, 500), box(:whole, 1400, 400, 3000, 500))
   expect in_the_way(campus, phone, [tower, crowd]) == [tower, crowd]
@@ -38,7 +44,7 @@ fn is_to_blame(suspect: MarkedBox, named: [MarkedBox], crops: [Rect]) -> Bool {
 test "every box that's named is to blame, and a crop works without them" (seed: u64) {
   var rng = random.new(seed)
   photo = model.any_photo(edit rng)
-  (ratio, all) = (model.any_ratio(edit rng), model.any_boxes(edit rng, photo))
+  (ratio, all) = (model.any_ratio(edit rng), model.any_boxes_of_a_shape(edit rng, photo))
   crops = model.working_crops(photo, ratio, [])
   if crops.is_empty() { return }
 

@@ -15,6 +15,7 @@ data Pen { corners: [Str; 4], across: Str, down: Str }
 const thin_pen = Pen { corners: ["┌", "┐", "└", "┘"], across: "─", down: "│" }
 const heavy_pen = Pen { corners: ["┏", "┓", "┗", "┛"], across: "━", down: "┃" }
 const double_pen = Pen { corners: ["╔", "╗", "╚", "╝"], across: "═", down: "║" }
+const dashed_pen = Pen { corners: ["┏", "┓", "┗", "┛"], across: "╍", down: "╏" }
 const cross_pen = Pen { corners: ["×", "×", "×", "×"], across: "×", down: "×" }
 
 // The marks differ in their characters too, for a terminal or a reader that has no color.
@@ -24,6 +25,7 @@ pub table look_of(mark: Mark) -> Look {
   :keep      => Look { color: :green, glyph: "█", pen: heavy_pen }
   :leave_out => Look { color: :red, glyph: "×", pen: cross_pen }
   :whole     => Look { color: :yellow, glyph: "▒", pen: double_pen }
+  :trim      => Look { color: :green, glyph: "▚", pen: dashed_pen }
 }
 
 // A block of cells. `right` and `bottom` are the first column and row past it.

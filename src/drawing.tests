@@ -10,7 +10,13 @@ fn any_plan(edit rng: random.Rng) -> Plan {
   crops = model.working_crops(photo, ratio, [])
   pin = crops.get(rng.below(2 * crops.size + 1))
   Plan.new(photo, List.filled_by(marked.size, at => MarkedBox { ..marked[at], name: "{at}" }), [
-    Shape { name: "Tile", ratio, headline: model.any_share(edit rng), pin },
+    Shape {
+      name: "Tile",
+      ratio,
+      headline: model.any_share(edit rng),
+      pin,
+      exceptions: model.any_exceptions(edit rng, marked),
+    },
   ])
 }
 
@@ -41,7 +47,7 @@ test "the stand-in outlines each box, and shades just what the crop leaves out" 
   current = any_plan(edit rng)
   framing = current.outcomes[0].framing()
   var frame = Frame.new((2 * current.photo.width + 2, current.photo.height + 2))
-  draw_photo(edit frame, current.photo, current.boxes, current.outcomes[0], none)
+  draw_photo(edit frame, current.photo, current.boxes_for(0), current.outcomes[0], none)
   for y in 0..current.photo.height {
     for x in 0..current.photo.width {
       cells = cells_at(frame, 1, x, y)
@@ -61,11 +67,12 @@ test "a preview has just the pixels of its crop" (seed: u64) {
   current = any_plan(edit rng)
   Framing { crop, headline } = current.outcomes[0].framing() else return
   var frame = Frame.new((2 * crop.width, crop.height))
-  draw_preview(edit frame, Framing { crop, headline }, current.boxes)
+  draw_preview(edit frame, Framing { crop, headline }, current.boxes_for(0))
+  marked = model.as_marked(current.boxes, current.shapes[0].exceptions)
   for y in crop.y..crop.y + crop.height {
     for x in crop.x..crop.x + crop.width {
       cells = cells_at(frame, 0, x - crop.x, y - crop.y)
-      if current.boxes.last_where(box => has_pixel(box.area, x, y)) is some(box) {
+      if marked.last_where(box => has_pixel(box.area, x, y)) is some(box) {
         expect cells == look_of(box.mark).glyph.repeat(2)
       } else if has_pixel(headline, x, y) {
         expect is_headline(cells)

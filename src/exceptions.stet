@@ -65,13 +65,17 @@ pub spec fn Exceptions.marking(self, boxes: [MarkedBox]) -> [MarkedBox] {
 
 // The exception that `o` goes on to, for a box with this mark of its own.
 pub fn next_exception(current: Mark?, own: Mark) -> Mark? {
-  next = following(current)
-  if next == own { following(next) } else { next }
+  claim result != current and result != own and (result != :trim or own == :keep)
+
+  var next = following(current)
+  while next == own or (next == :trim and own != :keep) { next = following(next) }
+  next
 }
 
 table following(exception: Mark?) -> Mark? {
   none             => :whole
-  some(:whole)     => :leave_out
+  some(:whole)     => :trim
+  some(:trim)      => :leave_out
   some(:leave_out) => :keep
   some(:keep)      => none
 }

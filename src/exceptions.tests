@@ -21,7 +21,7 @@ fn round_for(own: Mark) -> List<Mark> {
   round
 }
 
-expect round_for(:keep) == [:whole, :leave_out]
+expect round_for(:keep) == [:whole, :trim, :leave_out]
 expect round_for(:leave_out) == [:whole, :keep]
 expect round_for(:whole) == [:leave_out, :keep]
 

@@ -129,8 +129,11 @@ pub fn blame(misfit: Misfit) -> BadAnswer {
       question: :ratio,
       message: "Unpin this shape before you change its proportions.",
     }
-    :stray_exception(_) | :unknown_box(_, _) | :two_exceptions(_, _) =>
-      panic("no form changes a mark or an exception")
+    :stray_exception(_)
+      | :unknown_box(_, _)
+      | :two_exceptions(_, _)
+      | :trimmed_but_not_kept(_, _)
+      | :trim_as_own_mark(_) => panic("no form changes a mark or an exception")
   }
 }
 

@@ -1,3 +1,5 @@
+import ./model
+
 test "a size can be written in the usual ways" {
   text = each("640x480", "640 X 480", " 640 480 ", "640×480", "640:480", "640, 480")
   expect read_dimensions(text) == Dimensions { width: 640, height: 480 }
@@ -23,12 +25,13 @@ test "a form that's accepted as it was opened changes nothing" (
   area: Rect,
   ratio: Ratio,
   headline: Share?,
-  mark: boxes.Mark,
+  drawn_mark: boxes.Mark,
   exception: boxes.Mark?,
 ) {
   photo = Dimensions { width: max_length, height: max_length }
   if not photo.bounds().contains(area) { return }
 
+  mark = model.own_mark_for(drawn_mark, exception)
   box = MarkedBox { name: "Clock tower", mark, area }
   shape = Shape {
     name: "Card",

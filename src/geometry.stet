@@ -63,6 +63,20 @@ pub fn Rect.overlaps(self, other: Rect) -> Bool {
   @x < other.right() and other.x < @right() and @y < other.bottom() and other.y < @bottom()
 }
 
+// The pixel that a crop has to hold if it trims this rectangle.
+pub fn Rect.middle(self) -> (Int, Int) {
+  claim @has_pixel(result.0, result.1)
+
+  (@x + @width / 2, @y + @height / 2)
+}
+
+pub fn Rect.holds_middle_of(self, inner: Rect) -> Bool {
+  claim result == @has_pixel(inner.x + inner.width / 2, inner.y + inner.height / 2)
+
+  (x, y) = inner.middle()
+  @x <= x < @right() and @y <= y < @bottom()
+}
+
 pub fn Rect.overlap_with(self, other: Rect) -> Rect? {
   if not @overlaps(other) { return none }
   (x, y) = (max(@x, other.x), max(@y, other.y))

@@ -35,7 +35,8 @@ fn margin(spot: Rect, crop: Rect, all: [MarkedBox]) -> Int {
 test "no quiet spot has a wider margin than the one that's chosen" (seed: u64) {
   var rng = random.new(seed)
   photo = model.any_photo(edit rng)
-  (crop, share, all) = (photo.bounds(), model.any_share(edit rng), model.any_boxes(edit rng, photo))
+  (crop, share, all) =
+    (photo.bounds(), model.any_share(edit rng), model.any_boxes_of_a_shape(edit rng, photo))
   spots = model.quiet_spots(crop, share, all)
   chosen = quiet_spot(crop, share, all)
   expect chosen.map(spot => margin(spot, crop, all))

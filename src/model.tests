@@ -36,7 +36,21 @@ pub fn any_boxes(edit rng: Rng, photo: Dimensions) -> List<MarkedBox> {
 
 // About a third of the boxes get one, which may equal the box's own mark.
 pub fn any_exceptions(edit rng: Rng, all: [MarkedBox]) -> Exceptions {
-  Exceptions.of(all.map(_ => [Mark.keep, :leave_out, :whole].get(rng.below(9))))
+  Exceptions.of(all.map(each => {
+    if each.mark == :keep and rng.below(3) == 0 { return :trim }
+    [Mark.keep, :leave_out, :whole].get(rng.below(9))
+  }))
+}
+
+// The drawn mark, or keep if a plan couldn't have a box with that mark and this exception.
+pub fn own_mark_for(drawn: Mark, exception: Mark?) -> Mark {
+  if drawn == :trim or exception == :trim { :keep } else { drawn }
+}
+
+// Boxes as some shape has them, and so with any of the four marks.
+pub fn any_boxes_of_a_shape(edit rng: Rng, photo: Dimensions) -> List<MarkedBox> {
+  all = any_boxes(edit rng, photo)
+  as_marked(all, any_exceptions(edit rng, all))
 }
 
 // The boxes as a shape with these exceptions has them.
@@ -81,6 +95,11 @@ pub fn quiet_spots(crop: Rect, share: Share, all: [MarkedBox]) -> List<Rect> {
 }
 
 pub fn honors(crop: Rect, marked: MarkedBox) -> Bool {
+  if marked.mark == :trim {
+    Rect { x, y, width, height } = marked.area
+    return pixels_shown(rect(x + width / 2, y + height / 2, 1, 1), crop) == 1
+  }
+
   shown = pixels_shown(marked.area, crop)
   (shown == 0 and marked.mark != :keep)
     or (shown == marked.area.width * marked.area.height and marked.mark != :leave_out)

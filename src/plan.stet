@@ -2,6 +2,7 @@
 // changes. An edit makes a new one through `Plan.new`, so an outcome can't be out of date.
 import ./blockers { works_except }
 import ./boxes { MarkedBox, works }
+import ./exceptions { Exceptions }
 import ./geometry { Dimensions, Ratio, Rect }
 import ./headline { Share }
 import ./shapes { Outcome, Shape }
@@ -24,11 +25,18 @@ pub type Plan {
 pub spec fn fit_together(photo: Dimensions, boxes: [MarkedBox], shapes: [Shape]) -> Bool {
   are_usable(boxes.map(box => box.name))
     and are_usable(shapes.map(shape => shape.name))
-    and (every box in boxes { photo.bounds().contains(box.area) })
-    and (every shape in shapes { shape.exceptions.end() <= boxes.size })
+    and (every box in boxes { photo.bounds().contains(box.area) and box.mark != :trim })
+    and (every shape in shapes { are_allowed(shape.exceptions, boxes) })
     and every shape in shapes {
       if shape.pin is some(crop) { photo.bounds().contains(crop) and shape.ratio.matches(crop) }
     }
+}
+
+// Each exception has a box, and only a box to keep is trimmed.
+spec fn are_allowed(exceptions: Exceptions, boxes: [MarkedBox]) -> Bool {
+  exceptions.end() <= boxes.size and every at, box in boxes {
+    if exceptions.get(at) == :trim { box.mark == :keep }
+  }
 }
 
 // No name is blank, and none is used twice.
@@ -118,6 +126,8 @@ pub type Misfit =
   | stray_exception(Text)
   | unknown_box(shape: Text, box: Text)
   | two_exceptions(shape: Text, box: Text)
+  | trimmed_but_not_kept(shape: Text, box: Text)
+  | trim_as_own_mark(Text)
 
 pub fn Misfit.message(self) -> Text {
   match self {
@@ -130,6 +140,9 @@ pub fn Misfit.message(self) -> Text {
     :unknown_box(shape, box) =>
       "The shape {shape} has an exception for {box}, but no box has that name."
     :two_exceptions(shape, box) => "The shape {shape} has more than one exception for {box}."
+    :trimmed_but_not_kept(shape, box) =>
+      "The shape {shape} trims {box}, so that box's own mark has to be keep."
+    :trim_as_own_mark(name) => "The box {name} is marked trim, which can only be an exception."
   }
 }
 
@@ -143,6 +156,7 @@ pub fn Plan.new(photo: Dimensions, take boxes: List<MarkedBox>, take shapes: Lis
   check_names(shapes.map(shape => shape.name))
   for box in boxes {
     if not photo.bounds().contains(box.area) { fail Misfit.box_outside(box.name) }
+    if box.mark == :trim { fail Misfit.trim_as_own_mark(box.name) }
   }
 
   for shape in shapes {
@@ -151,9 +165,7 @@ pub fn Plan.new(photo: Dimensions, take boxes: List<MarkedBox>, take shapes: Lis
     if not shape.ratio.matches(crop) { fail Misfit.pin_out_of_proportion(shape.name) }
   }
 
-  for shape in shapes {
-    if shape.exceptions.end() > boxes.size { fail Misfit.stray_exception(shape.name) }
-  }
+  for shape in shapes { check_exceptions(shape, boxes) }
 
   outcomes = shapes.map(shape => shape.outcome(photo, boxes))
   Plan { photo, boxes, shapes, outcomes }
@@ -167,6 +179,17 @@ fn check_names(names: [Text]) {
   for name in names {
     if name.is_blank() { fail Misfit.blank_name }
     if not seen.add(name) { fail Misfit.name_taken(name) }
+  }
+}
+
+fn check_exceptions(shape: Shape, boxes: [MarkedBox]) {
+  claim succeeds == are_allowed(shape.exceptions, boxes)
+
+  if shape.exceptions.end() > boxes.size { fail Misfit.stray_exception(shape.name) }
+  for at, box in boxes {
+    if shape.exceptions.get(at) == :trim and box.mark != :keep {
+      fail Misfit.trimmed_but_not_kept(shape.name, box.name)
+    }
   }
 }
 
@@ -278,11 +301,20 @@ pub proof fn no_crop_does_harm(plan: Plan, at: Size) {
         == framing.crop.height * plan.shapes[at].ratio.width
   }
 
+  // A box is cut only if this shape trims it, and then it's one to keep and its middle is there.
   claim if plan.outcomes[at] is :suggested(framing) {
-    every box in plan.boxes {
-      every x: Int, y: Int, other_x: Int, other_y: Int {
-        if box.area.has_pixel(x, y) and box.area.has_pixel(other_x, other_y) {
-          framing.crop.has_pixel(x, y) == framing.crop.has_pixel(other_x, other_y)
+    every box_at, box in plan.boxes {
+      if plan.shapes[at].exceptions.get(box_at) == :trim {
+        box.mark == :keep
+          and framing.crop.has_pixel(
+            box.area.x + box.area.width / 2,
+            box.area.y + box.area.height / 2,
+          )
+      } else {
+        every x: Int, y: Int, other_x: Int, other_y: Int {
+          if box.area.has_pixel(x, y) and box.area.has_pixel(other_x, other_y) {
+            framing.crop.has_pixel(x, y) == framing.crop.has_pixel(other_x, other_y)
+          }
         }
       }
     }
@@ -292,7 +324,7 @@ pub proof fn no_crop_does_harm(plan: Plan, at: Size) {
     every box_at, box in plan.boxes {
       mark = plan.shapes[at].exceptions.get(box_at) else box.mark
       every x: Int, y: Int {
-        if box.area.has_pixel(x, y) and mark != :whole {
+        if box.area.has_pixel(x, y) and mark is :keep | :leave_out {
           framing.crop.has_pixel(x, y) == (mark == :keep)
         }
       }

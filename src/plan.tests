@@ -62,3 +62,14 @@ test "an exception has to have a box" {
     "Phone header"
   )
 }
+
+test "only an exception can trim, and only a box to keep" {
+  expect campus().with_box(0, box(:trim, 0, 0, 10, 10)) fails :trim_as_own_mark(_)
+
+  other = box(each(:whole, :leave_out), 0, 0, 10, 10)
+  trimming = Shape { ..campus().shapes[2], exceptions: Exceptions.of([:trim]) }
+  expect campus().with_box(0, other).with_shape(2, trimming) fails :trimmed_but_not_kept(
+    "Phone header",
+    _,
+  )
+}

@@ -59,6 +59,16 @@ pub fn Region.around(self, area: Rect) -> Region {
   }
 }
 
+// The rectangles of this region that hold the middle pixel of `area`.
+pub fn Region.around_middle_of(self, area: Rect) -> Region {
+  claim every rect: Rect {
+    result.has(rect) == (@has(rect) and rect.holds_middle_of(area))
+  }
+
+  (x, y) = area.middle()
+  Region { across: @across.covering(x, x + 1), down: @down.covering(y, y + 1) }
+}
+
 // The rectangles of this region that don't overlap `area`: those to its left, to its right, above
 // it and below it.
 pub fn Region.clear_of(self, area: Rect) -> List<Region> {

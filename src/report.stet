@@ -40,9 +40,15 @@ pub fn trouble_with(box: MarkedBox, outcome: Outcome) -> Str? {
 
   // The word is true of the box's pixels.
   claim if outcome is :pinned(framing) and result is some(word) {
-    (word == "lost" and not framing.crop.overlaps(box.area))
-      or (word == "cut" and framing.crop.overlaps(box.area) and not framing.crop.contains(box.area))
-      or (word == "showing" and framing.crop.overlaps(box.area) and box.mark == :leave_out)
+    if box.mark == :trim {
+      word == "lost" and not framing.crop.holds_middle_of(box.area)
+    } else {
+      (word == "lost" and not framing.crop.overlaps(box.area))
+        or (word == "cut"
+          and framing.crop.overlaps(box.area)
+          and not framing.crop.contains(box.area))
+        or (word == "showing" and framing.crop.overlaps(box.area) and box.mark == :leave_out)
+    }
   }
 
   match outcome {
@@ -50,7 +56,7 @@ pub fn trouble_with(box: MarkedBox, outcome: Outcome) -> Str? {
     :pinned(framing) if not box.allows(framing.crop) => {
       if box.mark == :leave_out {
         "showing"
-      } else if framing.crop.overlaps(box.area) {
+      } else if box.mark != :trim and framing.crop.overlaps(box.area) {
         "cut"
       } else {
         "lost"

@@ -120,7 +120,7 @@ fn harm_to(box: MarkedBox, shape: Entry) -> Str? {
   mark = mark_of(box, shape)
   if model.honors(crop, MarkedBox { ..box, mark }) { return none }
   if mark == :leave_out { return "showing" }
-  if model.pixels_shown(box.area, crop) == 0 { "lost" } else { "cut" }
+  if mark == :trim or model.pixels_shown(box.area, crop) == 0 { "lost" } else { "cut" }
 }
 
 fn exception_for(box: MarkedBox, shape: Entry?) -> Mark? {
@@ -139,6 +139,7 @@ fn words_for(mark: Mark) -> (Str, Str) {
     :keep => ("█", "keep")
     :leave_out => ("×", "leave out")
     :whole => ("▒", "whole")
+    :trim => ("▚", "trim")
   }
 }
 

@@ -145,6 +145,7 @@ fn allowed_parts(region: Region, box: MarkedBox) -> List<Region> {
     :keep => [region.around(box.area)]
     :leave_out => region.clear_of(box.area)
     :whole => [region.around(box.area)] + region.clear_of(box.area)
+    :trim => [region.around_middle_of(box.area)]
   }
 }
 
@@ -228,7 +229,7 @@ fn Axis.place(self, length: Length, ideal: Int) -> (Int, Int)? {
   (start, max(start, first_spot))
 }
 
-// What a crop should be centered on: all the things to keep, or else the whole photograph.
+// What a crop should be centered on: all the things to keep or trim, or else the whole photograph.
 fn focus_of(photo: Dimensions, boxes: [MarkedBox]) -> Rect {
   proved require are_in_range(boxes)
 
@@ -236,7 +237,7 @@ fn focus_of(photo: Dimensions, boxes: [MarkedBox]) -> Rect {
   for box in boxes {
     invariant if focus is some(joined) { joined.is_in_range() }
 
-    if box.mark == :keep { focus = box.area.joined_with(focus else box.area) }
+    if box.mark.is_kept { focus = box.area.joined_with(focus else box.area) }
   }
 
   focus else photo.bounds()

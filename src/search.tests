@@ -19,6 +19,11 @@ test "the crop is centered on what's to be kept" {
   expect best_crop(campus, square, [box(:keep, 3400, 500, 600, 600)]) == rect(1700, 0, 4000, 4000)
 }
 
+test "the crop is centered on all of a box that it trims, and not on its middle pixel" {
+  (library, sign) = (box(:trim, 500, 0, 4400, 600), box(:keep, 3000, 900, 100, 100))
+  expect best_crop(campus, square, [library, sign]) == rect(700, 0, 4000, 4000)
+}
+
 test "a whole box is taken in or left out, whichever moves the crop less" {
   expect best_crop(campus, square, [box(:whole, 900, 0, 600, 600)]) == rect(900, 0, 4000, 4000)
   expect best_crop(campus, square, [box(:whole, 500, 0, 600, 600)]) == rect(1100, 0, 4000, 4000)
@@ -43,7 +48,7 @@ test "the crop moves aside to make room for the headline, and shrinks if it has 
 
 // Larger is better, and then nearer to the middle of what's kept.
 fn merit(crop: Rect, photo: Dimensions, all: [MarkedBox]) -> (Int, Int) {
-  kept = all.filter(each => each.mark == :keep).map(each => each.area)
+  kept = all.filter(each => each.mark is :keep | :trim).map(each => each.area)
   left = kept.map(area => area.x).min() else 0
   right = kept.map(area => area.x + area.width).max() else photo.width
   top = kept.map(area => area.y).min() else 0
@@ -62,8 +67,11 @@ fn expect_best(found: Rect?, crops: [Rect], photo: Dimensions, all: [MarkedBox])
 test "the search finds what trying every rectangle does" (seed: u64) {
   var rng = random.new(seed)
   photo = model.any_photo(edit rng)
-  (ratio, share, all) =
-    (model.any_ratio(edit rng), model.any_share(edit rng), model.any_boxes(edit rng, photo))
+  (ratio, share, all) = (
+    model.any_ratio(edit rng),
+    model.any_share(edit rng),
+    model.any_boxes_of_a_shape(edit rng, photo),
+  )
   crops = model.working_crops(photo, ratio, all)
   expect_best(best_crop(photo, ratio, all), crops, photo, all)
 

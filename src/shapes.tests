@@ -80,8 +80,11 @@ test "a small crop is still suggested if the boxes leave no other" {
 test "a headline costs a crop just what trying every rectangle says it may" (seed: u64) {
   var rng = random.new(seed)
   photo = model.any_photo(edit rng)
-  (ratio, share, all) =
-    (model.any_ratio(edit rng), model.any_share(edit rng), model.any_boxes(edit rng, photo))
+  (ratio, share, all) = (
+    model.any_ratio(edit rng),
+    model.any_share(edit rng),
+    model.any_boxes_of_a_shape(edit rng, photo),
+  )
   outcome = Shape { name: "Any", ratio, headline: share }.outcome(photo, all)
   if model.width_with_room(photo, ratio, share, all) is some(width) {
     expect outcome is :suggested(framing)

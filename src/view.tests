@@ -426,11 +426,12 @@ fn any_area(edit rng: random.Rng) -> Rect {
 test "no name pushes a number, a mark, a star or a warning off a screen of 80 columns or more" (
   seed: u64,
   name: Text,
-  mark: boxes.Mark,
+  drawn_mark: boxes.Mark,
   exception: boxes.Mark?,
 ) {
   var rng = random.new(seed)
   (area, pin) = (any_area(edit rng), any_area(edit rng))
+  mark = model.own_mark_for(drawn_mark, exception)
   box = MarkedBox { name: "Box {name}{"s".repeat(rng.below(40))}", mark, area }
   ratio = Ratio { width: pin.width, height: pin.height }
   current = Plan.new(
