@@ -66,6 +66,42 @@ test "a file that isn't a plan is left alone" {
   expect Log.lines.any(line => line.contains("campus.json isn't a valid plan"))
 }
 
+const file_with_students = `
+  {
+    "photo": {"width": 6000, "height": 4000},
+    "boxes": [{
+      "name": "Students",
+      "mark": "whole",
+      "area": {"x": 4000, "y": 3000, "width": 1200, "height": 800}
+    }],
+    "shapes": [
+      {"name": "Banner", "ratio": {"width": 3, "height": 1}},
+      {"name": "Phone", "ratio": {"width": 9, "height": 16}, "exceptions": [EXCEPTIONS]}
+    ]
+  }
+  `
+
+test "a file with an exception that can't be is left alone, and its shape and box are named" {
+  (exceptions, reason) = each(
+    (`{"box": "Students", "mark": "trim"}`, "The shape Phone trims Students"),
+    (
+      `{"box": "Students", "mark": "keep"}, {"box": "Students", "mark": "leave_out"}`,
+      "The shape Phone has more than one exception for Students",
+    ),
+    (`{"box": "Ghost", "mark": "keep"}`, "The shape Phone has an exception for Ghost"),
+  )
+  text = file_with_students.replace("EXCEPTIONS", exceptions)
+  Fs.files["campus.json"] = copy text.bytes
+  expect run_typing("sq") == 1 and Fs.files["campus.json"] == text
+  expect Log.lines.any(line => line.contains(reason))
+}
+
+test "a file in which trim is a box's own mark is left alone" {
+  text = file_with_students.replace("EXCEPTIONS", "").replace("whole", "trim")
+  Fs.files["campus.json"] = copy text.bytes
+  expect run_typing("sq") == 1 and Fs.files["campus.json"] == text
+}
+
 test "Ctrl-C isn't a success, and asks once about unsaved work" {
   expect run_typing("\x03") == 130
   expect run_typing("640x480\rz\x03\x03") == 130 and Stdout.out.contains("before you quit?")

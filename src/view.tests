@@ -717,3 +717,69 @@ test "o does nothing with no box selected, with no shapes, or in a placement" {
   editor.press("o")
   expect editor.screen == before and not before.contains("o exception")
 }
+
+test "o goes on through trim and leave out to no exception, a step at a time" {
+  var editor = with_the_sign_whole_for_the_phone()
+  editor.press("o")
+  expect editor.screen.contains("No 9:16 crop works. In the way: Tower (keep), Sign (trim*).")
+
+  editor.press("o")
+  expect editor.listed_as("Sign") == "leave out*" and editor.crops()[1] == rect(3125, 0, 2250, 4000)
+
+  editor.press("o")
+  expect not editor.screen.contains("*") and editor.crops()[1] is none
+  expect editor.screen.contains("Saved in")
+
+  editor.press("u")
+  expect editor.listed_as("Sign") == "leave out*"
+}
+
+const library = MarkedBox { name: "Library", mark: :keep, area: rect(1000, 500, 4000, 3000) }
+
+test "a building that fits neither shape is trimmed by both, and a headline still avoids it" {
+  var editor = opened_with([library])
+  editor.press("{down}oo{right}{down}oo{left}")
+  expect editor.listed_as("Library") == "trim*"
+  expect editor.crops() == [rect(0, 1000, 6000, 2000), rect(1875, 0, 2250, 4000)]
+
+  editor.press("e\t\t35x30\r")
+  expect editor.screen.contains("Suggested crop 6000×2000 at 0,1000. No room for the headline.")
+}
+
+test "m is refused while any shape trims the box, even one that isn't shown" {
+  (banner, name) = each((boxes.Mark.trim, "Banner"), (:whole, "Phone"))
+  var editor = opened_with([library], [banner], [:trim])
+  editor.press(down)
+  before = copy editor.state.plan
+  editor.press("m")
+  expect editor.screen.contains(
+    "The shape {name} trims Library, so that box's own mark has to be keep."
+  )
+  expect editor.state.plan == before
+}
+
+test "a crop just holds a trimmed box's middle pixel, or the box is in the way" {
+  bins = MarkedBox { name: "Bins", mark: :leave_out, area: rect(3001, 0, 2999, 4000) }
+  expect opened_with([library, bins], [:trim], [:trim]).crops()[1] == rect(751, 0, 2250, 4000)
+
+  var editor =
+    opened_with([library, MarkedBox { ..bins, area: rect(3000, 0, 3000, 4000) }], [:trim], [:trim])
+  editor.press(right)
+  expect editor.screen.contains(
+    "No 9:16 crop works. In the way: Library (trim*), Bins (leave out)."
+  )
+}
+
+test "a pin's warnings follow its shape's exceptions, which never move it" {
+  var editor = opened_with([library], [:trim], [:trim])
+  editor.press("\r{up.repeat(10)}ff{down}\r")
+  expect editor.screen.lines().has("Pinned crop 6000×2000 at 0,1. No headline.")
+  expect editor.listed_as("Library") == "trim*" and not editor.screen.contains("pinned!")
+
+  editor.press("\r{up}\r")
+  expect editor.screen.contains("Pinned crop 6000×2000 at 0,0. No headline. Library is lost.")
+
+  editor.press("{down}o")
+  expect editor.screen.contains("Library (leave out*) is")
+  expect editor.screen.contains("Pinned crop 6000×2000 at 0,0. No headline. Library is showing.")
+}

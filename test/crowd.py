@@ -37,6 +37,17 @@ def crowded_plan(width, height, marks, largest_share):
     return {"photo": {"width": width, "height": height}, "boxes": boxes, "shapes": shapes}
 
 
+def with_exceptions(plan):
+    """Has every shape make an exception for every box, listed last box first."""
+    rng = random.Random(0)
+    for shape in plan["shapes"]:
+        shape["exceptions"] = [
+            {"box": box["name"], "mark": "trim" if box["mark"] == "keep" else rng.choice(["whole", "leave_out"])}
+            for box in reversed(plan["boxes"])
+        ]
+    return plan
+
+
 def open_and_save(plan):
     with open("plan.json", "w") as file:
         json.dump(plan, file)
@@ -82,10 +93,15 @@ def check(saved, expects_crops):
         assert shared_pixels(crop, {"x": 0, "y": 0, **saved["photo"]}) == pixels(crop)
         assert crop["width"] * ratio["height"] == crop["height"] * ratio["width"]
         assert not headline or shared_pixels(crop, headline) == pixels(headline)
+        exceptions = {each["box"]: each["mark"] for each in shape.get("exceptions", [])}
         for box in saved["boxes"]:
-            area = box["area"]
+            area, mark = box["area"], exceptions.get(box["name"], box["mark"])
             allowed = {"keep": [pixels(area)], "leave_out": [0], "whole": [0, pixels(area)]}
-            assert shared_pixels(crop, area) in allowed[box["mark"]], (shape, box)
+            if mark == "trim":
+                x, y = area["x"] + area["width"] // 2, area["y"] + area["height"] // 2
+                assert shared_pixels(crop, {"x": x, "y": y, "width": 1, "height": 1}) == 1, (shape, box)
+            else:
+                assert shared_pixels(crop, area) in allowed[mark], (shape, box)
             assert not headline or shared_pixels(headline, area) == 0, (shape, box)
 
 
@@ -95,7 +111,12 @@ for title, plan, expects_crops in [
     ("the largest photograph", crowded_plan(10**9, 10**9, ["whole", "leave_out"] * 150, 0.03), True),
     ("boxes that clash", crowded_plan(6000, 4000, ["keep", "leave_out", "whole"] * 100, 0.05), False),
     ("one thing to keep", crowded_plan(6000, 4000, ["leave_out", "whole"] * 150 + ["keep"], 0.15), False),
+    ("an exception for every box", with_exceptions(crowded_plan(6000, 4000, ["whole"] * 299 + ["keep"], 0.02)), True),
+    ("trims that clash", with_exceptions(crowded_plan(6000, 4000, ["keep", "whole"] * 150, 0.05)), False),
 ]:
     started = time.monotonic()
-    check(open_and_save(plan), expects_crops)
+    saved = open_and_save(plan)
+    check(saved, expects_crops)
+    for given, shape in zip(plan["shapes"], saved["shapes"]):
+        assert shape.get("exceptions", []) == given.get("exceptions", [])[::-1], shape
     print(f"{title}: {time.monotonic() - started:.2f} s")
