@@ -12,6 +12,11 @@ pub fn Exceptions.empty() -> Exceptions { Exceptions {} }
 pub fn Exceptions.of(marks: [Mark?]) -> Exceptions {
   claim result.end() <= marks.size
   claim every at in 0..marks.size { result.get(at) == marks[at] }
+  claim every same: Exceptions {
+    if same.end() <= marks.size and every at in 0..marks.size { same.get(at) == marks[at] } {
+      result == same
+    }
+  }
 
   last = marks.find_last_where(mark => mark is not none) else return Exceptions {}
   Exceptions { marks: copy marks[..last + 1] }
@@ -40,7 +45,7 @@ pub fn Exceptions.with_mark(self, box_at: Size, mark: Mark?) -> Exceptions {
 
 // The exceptions of the boxes that are left once this one is deleted.
 pub fn Exceptions.without_box(self, box_at: Size) -> Exceptions {
-  claim every at: Int {
+  claim every at: Size {
     result.get(at) == @get(if at < box_at { at } else { at + 1 })
   }
 

@@ -41,6 +41,19 @@ spec fn are_listed(exceptions: Exceptions, boxes: [MarkedBox], listed: [SavedExc
     }
 }
 
+spec fn have_different_names(boxes: [MarkedBox]) -> Bool {
+  every at, box in boxes {
+    every earlier in 0..at { boxes[earlier].name != box.name }
+  }
+}
+
+// Whether some plan with these boxes could have saved these exceptions as this list.
+spec fn are_saved_as(exceptions: Exceptions, boxes: [MarkedBox], listed: [SavedException]) -> Bool {
+  have_different_names(boxes)
+    and exceptions.end() <= boxes.size
+    and are_listed(exceptions, boxes, listed)
+}
+
 // Whether this has the plan's photograph, its boxes and its shapes, with their pins and exceptions.
 spec fn SavedPlan.has_parts_of(self, current: Plan) -> Bool {
   @photo == current.photo
@@ -117,6 +130,8 @@ pub fn decode(bytes: [u8]) -> Decoded {
 }
 
 fn SavedPlan.of(current: Plan) -> SavedPlan {
+  claim result.has_all_of(current)
+
   SavedPlan {
     photo: current.photo,
     boxes: current.boxes,
@@ -132,6 +147,9 @@ fn SavedPlan.without_exceptions(self) -> SavedPlan {
 }
 
 fn SavedShape.of(shape: Shape, outcome: Outcome, boxes: [MarkedBox]) -> SavedShape {
+  proved require have_different_names(boxes)
+  claim are_listed(shape.exceptions, boxes, result.listed())
+
   SavedShape {
     name: shape.name,
     ratio: shape.ratio,
@@ -149,8 +167,13 @@ fn SavedShape.of(shape: Shape, outcome: Outcome, boxes: [MarkedBox]) -> SavedSha
 }
 
 fn list_exceptions(exceptions: Exceptions, boxes: [MarkedBox]) -> List<SavedException> {
+  proved require have_different_names(boxes)
+  claim are_listed(exceptions, boxes, result)
+
   var listed = List<SavedException>()
   for at, box in boxes {
+    invariant are_listed(exceptions, boxes[..at], listed)
+
     if exceptions.get(at) is some(mark) { listed.push(SavedException { box: box.name, mark }) }
   }
 
@@ -172,8 +195,29 @@ fn SavedShape.listed(self) -> [SavedException] {
 }
 
 fn read_exceptions(shape: Str, listed: [SavedException], boxes: [MarkedBox]) -> Exceptions {
+  claim if succeeds { are_listed(result, boxes, listed) }
+  claim every original: Exceptions {
+    if are_saved_as(original, boxes, listed) { succeeds and result == original }
+  }
+
   var marks: List<Mark?> = List.filled(boxes.size, none)
-  for each in listed {
+  for done, each in listed {
+    invariant marks.size == boxes.size
+    invariant every at, box in boxes {
+      if marks[at] is some(mark) {
+        any seen in 0..done { listed[seen].box == box.name and listed[seen].mark == mark }
+      }
+    }
+
+    invariant every seen in 0..done {
+      boxes.find_where(box => box.name == listed[seen].box) is some(at)
+        and marks[at] == listed[seen].mark
+    }
+
+    invariant every seen in 0..done {
+      every earlier in 0..seen { listed[earlier].box != listed[seen].box }
+    }
+
     at = boxes.find_where(box => box.name == each.box) else fail Misfit.unknown_box(shape, each.box)
     if marks[at] is not none { fail Misfit.two_exceptions(shape, each.box) }
     marks[at] = each.mark
