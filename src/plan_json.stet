@@ -172,8 +172,6 @@ fn list_exceptions(exceptions: Exceptions, boxes: [MarkedBox]) -> List<SavedExce
 
   var listed = List<SavedException>()
   for at, box in boxes {
-    invariant are_listed(exceptions, boxes[..at], listed)
-
     if exceptions.get(at) is some(mark) { listed.push(SavedException { box: box.name, mark }) }
   }
 
@@ -202,7 +200,6 @@ fn read_exceptions(shape: Str, listed: [SavedException], boxes: [MarkedBox]) -> 
 
   var marks: List<Mark?> = List.filled(boxes.size, none)
   for done, each in listed {
-    invariant marks.size == boxes.size
     invariant every at, box in boxes {
       if marks[at] is some(mark) {
         any seen in 0..done { listed[seen].box == box.name and listed[seen].mark == mark }
