@@ -92,19 +92,21 @@ pub fn Shape.outcome(self, photo: Dimensions, boxes: [MarkedBox]) -> Outcome {
   proved require are_in_range(boxes) and if @pin is some(crop) { crop.is_in_range() }
   claim @is_served_by(result, photo, @exceptions.marking(boxes))
 
+  // None of the picture is given up for a headline that then doesn't fit.
+  claim if result is :suggested(framing) and framing.headline is none {
+    every other: Rect {
+      if works(other, photo, @ratio, @exceptions.marking(boxes)) {
+        framing.crop.width >= other.width
+      }
+    }
+  }
+
   @outcome_as_marked(photo, @exceptions.applied_to(boxes))
 }
 
 fn Shape.outcome_as_marked(self, photo: Dimensions, boxes: [MarkedBox]) -> Outcome {
   proved require are_in_range(boxes) and if @pin is some(crop) { crop.is_in_range() }
   claim @is_served_by(result, photo, boxes)
-
-  // None of the picture is given up for a headline that then doesn't fit.
-  claim if result is :suggested(framing) and framing.headline is none {
-    every other: Rect {
-      if works(other, photo, @ratio, boxes) { framing.crop.width >= other.width }
-    }
-  }
 
   if @pin is some(crop) { return :pinned(@framed(crop, boxes)) }
   largest = best_crop(photo, @ratio, boxes) else {
