@@ -48,10 +48,11 @@ pub fn MarkedBox.allows(self, crop: Rect) -> Bool {
     result
   }
 
+  // The slowest searches are among many whole boxes, so that mark is tested first.
   match @mark {
+    :whole => crop.contains(@area) or not crop.overlaps(@area)
     :keep => crop.contains(@area)
     :leave_out => not crop.overlaps(@area)
-    :whole => crop.contains(@area) or not crop.overlaps(@area)
     :trim => crop.holds_middle_of(@area)
   }
 }
