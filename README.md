@@ -33,6 +33,10 @@ The shaded part is what the selected shape's crop leaves out. The picture is rou
 
 A suggested crop shrinks to make room for its headline, but never to less than three quarters of the width that the boxes allow. If that isn't enough, the shape gets the crop that it would with no headline, and the screen says "No room for the headline."
 
+A shape may make an **exception** for a box: whole, trim, leave out or keep. For that shape alone, it takes the place of the box's own mark. Trim is only for a box whose own mark is keep, and lets the crop cut it so long as its middle pixel stays. A headline still avoids all of every box, and no exception moves a pin.
+
+The picture and the list of boxes have the marks of the selected shape, and each preview has its own shape's. An exception has a star, as in `whole*` or `in the way*`, and so does the name of a shape that has any. A trimmed box is drawn with dashes, or as `▚`.
+
 | Key | What it does |
 |-|-|
 | `k` `x` `w` | Draws a box around something to keep, to leave out, or that may appear only whole |
@@ -40,8 +44,9 @@ A suggested crop shrinks to make room for its headline, but never to less than t
 | `Enter` | Places the selected box by hand, or the selected shape's crop, which pins it. The arrows then move it, `Space` switches between moving and resizing, `f` changes the step, down to one pixel, and `Enter` accepts or `Esc` cancels |
 | `p` | Pins the shape's crop where it is, or unpins it |
 | `e` | Edits a box's name and exact pixels, or a shape's name, proportions and headline size |
-| `m`, `d` | Changes a box's mark, or deletes the selected box or shape |
-| `o` | Steps the selected box's exception for the shape that's shown |
+| `m` | Changes a box's own mark, and leaves its exceptions. It's refused while any shape trims the box |
+| `o` | Steps the selected box's exception, for the shape that's shown, through whole, trim, leave out, keep and none. It skips the box's own mark, and trim unless that mark is keep |
+| `d` | Deletes the selected box or shape, with its exceptions |
 | `a`, `z` | Adds a shape, or changes the photograph's size |
 | `u`, `r` | Undoes, or redoes |
 | `s`, `q` | Saves, or quits |
@@ -64,26 +69,31 @@ The file is JSON, with the `photo`, its `boxes` and its `shapes`. Coordinates ar
 }
 ```
 
+A shape that has exceptions also has a member such as `"exceptions": [{"box": "Sign", "mark": "whole"}]`, where a mark is `whole`, `trim`, `leave_out` or `keep`. They're saved in the order of the boxes, and read in any order. A file is refused if an exception names no box, if a shape names a box twice, or if it trims a box whose own mark isn't keep.
+
 ## What's proved
-**Crops.** These hold of every plan, whether it was drawn or read from a file:
+**Crops.** These hold of every plan, whether it was drawn or read from a file. A box's mark here is the one that it has for the shape:
 - Every crop, suggested or pinned, lies inside the photograph, in whole pixels and at exactly its shape's proportions. A pinned shape's crop is its pin.
-- A suggested crop cuts through no box. It has all of each box marked keep, and none of one marked leave out.
+- A suggested crop cuts through no box but one that its shape trims, whose own mark is always keep. It has the middle pixel of that box, all of each box marked keep, and none of one marked leave out.
 - It's at least three quarters as wide as the largest such crop. If any that wide has room for the headline, the suggested one does, and it's the largest that does. Otherwise it's the largest of all.
 - A shape goes without a crop only if none works. Unless the photograph itself is too small, boxes are then named, and those alone rule out every crop. Each belongs to a group that rules out every crop, but wouldn't without it. With all of them deleted, the shape gets a crop.
 - A headline's spot has the size that was asked for, lies inside its crop and overlaps no box. It's missing only if the crop has no such spot.
-- A box gets a warning just if it's named as in the way, or a pinned crop breaks its rule. Putting that on the screen is only tested.
+- One shape's exceptions never change another's crop, headline or boxes in the way.
+- A box gets a warning just if it's named as in the way, or a pinned crop breaks its rule. Putting that on the screen, with the right shape's marks, is only tested.
 
 **Edits.**
-- An edit stores the size, the box or the shape that it was given, and keeps all the rest, in order. It's refused just if a box or a pin wouldn't fit, a pin would have the wrong proportions, or a name would be blank or used twice.
-- A form stores its answers, changes only what it's about, and never moves a pin. Reading the answers from the typed text is only tested.
+- An edit stores the size, the box or the shape that it was given, and keeps all the rest, in order. It's refused just if a box or a pin wouldn't fit, a pin would have the wrong proportions, a name would be blank or used twice, an exception would have no box, or trim would be anything but an exception for a box to keep.
+- A form stores its answers, changes only what it's about, and never moves a pin or changes an exception. Reading the answers from the typed text is only tested.
 - A pin changes only by `p`, by accepting a placement, by deleting its shape, or by undo and redo. The first three touch only the selected shape. Pinning takes the crop that was suggested, and a placement is accepted as it's shown.
+- An exception changes only by `o`, by deleting its box or its shape, or by undo and redo. `o` changes just the selected shape's exception for the selected box, and a deletion leaves every other exception with its box and its shape. A new box or shape has none.
+- `m` is refused, with a warning, just if a shape trims the box. The warning's words are only tested.
 - A box goes only by being deleted, or by undo and redo.
 - Outside a form, a key that's read as having Alt changes nothing, saves nothing and doesn't quit. Telling Alt from Esc, and what it does in a form, are only tested.
 - Undo brings back the plan from before the last change. The first size isn't a step of its own, and nor is a new box's name.
 
 **The file.**
-- The saved text has all of the plan: the photograph, the boxes and their marks, and each shape's name, proportions, headline size, pin, crop, headline spot and boxes in the way.
-- That text is accepted when it's opened, and gives the same plan, with the same suggested crops. Any other file that's accepted keeps its boxes and its pins. Only a missing file starts a new plan, and opening writes nothing.
+- The saved text has all of the plan: the photograph, the boxes and their marks, and each shape's name, proportions, headline size, exceptions, pin, crop, headline spot and boxes in the way.
+- That text is accepted when it's opened, and gives the same plan, with the same suggested crops. Any other file that's accepted keeps its boxes, its pins and its exceptions, and has no exception that names a missing box, repeats a box or trims one that it may not. Only a missing file starts a new plan, and opening writes nothing.
 - Only `s`, or `y` when quitting, writes the file, and what it writes is the plan that's being shown. A plan counts as saved only after a write that worked, or if the file had all of it when it was opened. It stays that way even if someone else then replaces the file. A failed save keeps the plan, and sets a warning.
 - `q` and `y` quit only if the plan is saved. Ctrl-C asks first if it isn't, unless the photograph has no size yet or the question is already up. What's typed in an open form isn't yet part of the plan.
 - No file's contents can crash the code that decodes them and finds the crops, except by running out of stack or memory.
@@ -91,11 +101,12 @@ The file is JSON, with the `photo`, its `boxes` and its `shapes`. Coordinates ar
 **Where the proofs stop.** They begin at a key that has been decoded and end at the plan that's handed to the view, or the bytes that are handed to `io.update`. They take Stet's own libraries, such as JSON's, at their word. They're about calls that return, and don't show that the search ends. That's why `stet prove` lists `Shape.outcome` and a few readers as assumed to return: the claims name calls that the code has already made.
 
 ## What's only tested
-- Which of several equally large crops is chosen, and which quiet spot. Both are compared with a model that tries every rectangle of a small photograph.
-- The screen's numbers, names and warnings. As random keys edit, save, quit and reopen a plan, each screen is compared with what a model makes of the file's text. Names and numbers of every length are tried at 80 columns.
+- Which of several equally large crops is chosen, with or without trimmed boxes, and which quiet spot. Both are compared with a model that tries every rectangle of a small photograph.
+- The screen's numbers, names, marks, stars and warnings. As random keys edit, save, quit and reopen a plan, each screen is compared with what a model makes of the file's text. Names and numbers of every length are tried at 80 columns.
 - The picture and the previews, pixel by pixel for small photographs. Rounding to cells has one example.
-- That each key does its job, how far an arrow moves things, which plan redo has waiting, and that main passes the opened plan to the interface.
+- That each key does its job, the order that `o` goes in, how far an arrow moves things, which plan redo has waiting, and that main passes the opened plan to the interface.
 - Alt. The whole program is sent what terminals send for Alt with some 200 keys, in forms, in placements, at the question on quitting and with a box or a shape selected.
+- The order in which exceptions are saved, that a shape with none leaves the member out, and the message for a file that's refused.
 - The disk: a full one, a power cut, a save that fails at any step, a file that someone else has changed, and editors who save at once.
 - That the interface doesn't crash, and that nothing hangs. Its ranges and indexes are checked as it runs.
 - Speed. Each edit, and each arrow key in a placement, repeats the search. That took about 0.01 s for 60 boxes and up to 0.6 s for 300. It grows quickly from there, to 3 s for 600 small boxes and 20 s for 1,000.
@@ -105,7 +116,7 @@ The file is JSON, with the `photo`, its `boxes` and its `shapes`. Coordinates ar
 |-|-|
 | geometry, boxes | Rectangles, proportions, and what each mark asks of a crop |
 | region, search, headline, blockers | Finding a crop, a quiet spot, and the boxes in the way |
-| shapes, plan | The outcome for each shape, kept in step with the boxes |
+| exceptions, shapes, plan | Each shape's exceptions and its outcome, kept in step with the boxes |
 | plan_json, plan_file | The saved file |
 | app, placing, forms | The state of the interface, and what the editor can do |
 | view, keys, keyboard, drawing, report, main | The screen and the keys |
