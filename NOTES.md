@@ -1,19 +1,21 @@
 # Notes
 
 ## Open questions
-None.
+- Should `c` refuse a copy that's too small for any crop of a pinned shape, such as 15×10 with a 9:16 pin? The ticket accepts every size that's the same picture, but that pin could only be lost (rule 12) or be no true crop (rule 1). So for now it's refused, and the shape is named. Once it's unpinned, the size is accepted.
 
 ## Rules that must always hold
 1. Every crop, suggested or pinned, lies inside the photograph, in whole pixels and at exactly the proportions that I asked for.
 2. A suggested crop honors every box as it's marked for that shape. It never cuts through a box marked whole, loses part of a box marked keep, shows part of one marked leave out, or loses the middle pixel of one marked trim. It cuts a box only if I let that shape trim it, and never one whose own mark is whole.
 3. I'm told that no crop works only when none does, and then the boxes that are named really are in the way.
 4. The headline's spot is inside its crop, and covers nothing that I outlined.
-5. A crop that I pinned stays where I put it.
+5. A crop that I pinned stays where I put it. If I scale the plan, it stays pinned, and frames the same part of the picture as nearly as it can.
 6. The coordinates that are saved are the ones that I saw, and a failed save or an unreadable file doesn't cost me my work.
 7. A suggested crop is never less than three quarters as wide as the largest that honors every box. Within that limit it has room for the headline if any such crop has, and is the largest that does.
 8. Alt with a key never deletes, moves or unpins anything, and never closes the form that I'm typing in.
 9. One shape's exceptions never change another shape's crop, headline or boxes in the way.
 10. An exception stays with its box and its shape, through saving and reopening too, until I change it or delete one of them.
+11. After scaling, every box still covers all of what it outlined.
+12. Scaling loses no box, shape, pin or exception, and one undo brings back exactly what I had.
 
 ## Other rules
 - A new plan has three shapes: a 3:1 banner, a 1:1 tile and a 9:16 phone header, each with a headline. If the first question is dismissed, the photograph is 6000×4000.
@@ -35,7 +37,11 @@ None.
 - A new box or shape has no exceptions, even under an old name.
 - Boxes have names that differ, and so do shapes. A box that isn't given one is called Box 1, Box 2 and so on.
 - A side of the photograph is from 1 to 1,000,000,000 pixels.
-- A new size for the photograph doesn't scale anything, and is refused if a box or a pinned crop wouldn't fit. A pinned shape has to be unpinned before its proportions change.
+- A new size from `z` doesn't scale anything, and is refused if a box or a pinned crop wouldn't fit. A pinned shape has to be unpinned before its proportions change.
+- `c` takes a size whose height is the one that its width implies, rounded down or up, or whose width is the one that its height implies. It's compared with the size that the photograph has now. That size itself changes nothing, and isn't a step to undo.
+- A box is scaled across by the change in width, and down by the change in height. Its left and top edges are rounded down, and its right and bottom edges up. So boxes that touched may come to overlap, and scaling back doesn't restore them as undo does.
+- A scaled pin has the size, of those that have its exact proportions and fit in the copy, whose longer side is nearest to that side's scaled length. A square goes by its width. Its middle is then as near to its scaled middle as the copy's edges allow. A tie goes to the larger size, and to the right or down.
+- A scaled pin takes no account of the boxes, so it may come to break one that was close to its edge. It then gets the usual warning.
 - Nothing is written until the editor saves. `q` and Ctrl-C ask about unsaved work. Ctrl-C while that question is up drops it.
 - Ctrl-C accepts a box or a crop that's still being placed before it asks, as a step that can be undone. It drops what's typed in an open form, as Esc does, and doesn't ask about that.
 - Unsaved work doesn't outlive a closed terminal or a signal.
