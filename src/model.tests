@@ -127,3 +127,17 @@ pub fn width_with_room(photo: Dimensions, ratio: Ratio, share: Share, all: [Mark
   second = try with_room.map(crop => crop.width).max()
   if (first - second) * 4 > first { none } else { second }
 }
+
+// The pixels of a copy that show any of this area. They're compared on a grid that's fine enough
+// for the pixels of both sizes.
+pub fn pixels_showing(area: Rect, photo: Dimensions, scaled: Dimensions) -> Rect {
+  columns = lines_showing(area.x, area.width, photo.width, scaled.width)
+  rows = lines_showing(area.y, area.height, photo.height, scaled.height)
+  rect(columns[0], rows[0], columns.size, rows.size)
+}
+
+fn lines_showing(start: Int, length: Int, from: Int, to: Int) -> List<Int> {
+  var lines = List<Int>()
+  for fine in start * to..(start + length) * to { lines.push_unique(fine / from) }
+  lines
+}
