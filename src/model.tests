@@ -141,3 +141,19 @@ fn lines_showing(start: Int, length: Int, from: Int, to: Int) -> List<Int> {
   for fine in start * to..(start + length) * to { lines.push_unique(fine / from) }
   lines
 }
+
+// What a pin becomes in a copy. Its longer side comes first, and then its middle. A tie goes to the
+// larger crop, and to the right or down.
+pub fn nearest_crop(pin: Rect, ratio: Ratio, photo: Dimensions, scaled: Dimensions) -> Rect? {
+  working_crops(scaled, ratio, []).min_by(crop => {
+    side_error = if pin.width >= pin.height {
+      crop.width * photo.width - pin.width * scaled.width
+    } else {
+      crop.height * photo.height - pin.height * scaled.height
+    }
+
+    x_error = (2 * crop.x + crop.width) * photo.width - (2 * pin.x + pin.width) * scaled.width
+    y_error = (2 * crop.y + crop.height) * photo.height - (2 * pin.y + pin.height) * scaled.height
+    (side_error.abs(), -crop.width, x_error.abs() + y_error.abs(), -crop.x - crop.y)
+  })
+}

@@ -1,5 +1,5 @@
 // Carries rectangles from a photograph over to a larger or smaller copy of it.
-import ./geometry { Dimensions, Length, Offset, Rect }
+import ./geometry { Dimensions, Length, Offset, Ratio, Rect }
 
 // Whether either side of `scaled` is the one that its other side implies, rounded down or up.
 pub fn is_same_picture(photo: Dimensions, scaled: Dimensions) -> Bool {
@@ -50,4 +50,52 @@ fn scaled_span(start: Offset, length: Length, from: Length, to: Length) -> (Offs
 
   first = start * to / from
   (first, ((start + length) * to).ceil_div(from) - first)
+}
+
+// The crop of the copy that comes nearest to framing what this one does, unless the copy is too
+// small for any crop with these proportions.
+pub fn scaled_crop(crop: Rect, ratio: Ratio, photo: Dimensions, scaled: Dimensions) -> Rect? {
+  require photo.bounds().contains(crop), ratio.matches(crop)
+
+  unit = ratio.unit()
+  most_units = min(scaled.width / unit.width, scaled.height / unit.height)
+  if most_units < 1 { return none }
+
+  // The changes in width and in height may differ a little. Going by the longer side keeps the
+  // effect of that on the other one under a pixel.
+  nearest_units = if crop.width >= crop.height {
+    nearest(crop.width / unit.width * scaled.width, photo.width)
+  } else {
+    nearest(crop.height / unit.height * scaled.height, photo.height)
+  }
+
+  units = nearest_units.clamp(1, most_units)
+  (width, height) = (units * unit.width, units * unit.height)
+  Rect {
+    x: centered_start(width, crop.x, crop.width, photo.width, scaled.width),
+    y: centered_start(height, crop.y, crop.height, photo.height, scaled.height),
+    width,
+    height,
+  }
+}
+
+// Where a run of `wanted` pixels starts if it's to have the same middle as an earlier run, as
+// nearly as it can, once a side of `from` pixels has `to`.
+fn centered_start(
+  wanted: Length,
+  start: Offset,
+  length: Length,
+  from: Length,
+  to: Length,
+) -> Offset {
+  require wanted <= to
+
+  nearest((2 * start + length) * to - wanted * from, 2 * from).clamp(0, to - wanted)
+}
+
+// Divides, and rounds a half up.
+fn nearest(numerator: Int, denominator: Int) -> Int {
+  require denominator > 0
+
+  (2 * numerator + denominator).floor_div(2 * denominator)
 }

@@ -4,6 +4,8 @@ import ./model { rect }
 
 fn size(width: Int, height: Int) -> Dimensions { Dimensions { width, height } }
 
+fn ratio_of(width: Int, height: Int) -> Ratio { Ratio { width, height } }
+
 const campus = size(6000, 4000)
 const largest = size(max_length, max_length)
 
@@ -39,5 +41,68 @@ test "a scaled box has just the pixels that show some of what it outlined" (seed
   (photo, scaled) = (model.any_photo(edit rng), model.any_photo(edit rng))
   for box in model.any_boxes(edit rng, photo) {
     expect scaled_area(box.area, photo, scaled) == model.pixels_showing(box.area, photo, scaled)
+  }
+}
+
+const web = size(2560, 1707)
+
+test scaled_crop {
+  // It's exact where it can be.
+  rect(2400, 1000, 3000, 1000), ratio_of(3, 1), campus, size(1500, 1000) => rect(600, 250, 750, 250)
+  // 1280 isn't a multiple of 3, and 1281 is nearer than 1278.
+  rect(2400, 1000, 3000, 1000), ratio_of(3, 1), campus, web              => rect(1024, 427, 1281, 427)
+  // 1712 high would be nearer, but doesn't fit.
+  rect(3750, 0, 2250, 4000), ratio_of(9, 16), campus, web                => rect(1603, 6, 954, 1696)
+  // It can't be smaller than 40×21, and is moved in from the corner.
+  rect(5960, 3979, 40, 21), ratio_of(1200, 630), campus, size(60, 40)    => rect(20, 19, 40, 21)
+  rect(0, 0, 2250, 4000), ratio_of(9, 16), campus, size(24, 16)          => rect(0, 0, 9, 16)
+  rect(0, 0, 2250, 4000), ratio_of(9, 16), campus, size(23, 15)          => none
+  rect(0, 0, 1, 1), ratio_of(1, 1), size(1, 1), largest                  => largest.bounds()
+  largest.bounds(), ratio_of(1, 1), largest, size(1, 1)                  => rect(0, 0, 1, 1)
+}
+
+test "a scaled crop is the nearest of all the crops of the copy" (seed: u64) {
+  var rng = random.new(seed)
+  (photo, scaled) = (model.any_photo(edit rng), model.any_photo(edit rng))
+  ratio = model.any_ratio(edit rng)
+  crop = rng.choice(model.working_crops(photo, ratio, [])) else return
+  expect scaled_crop(crop, ratio, photo, scaled) == model.nearest_crop(crop, ratio, photo, scaled)
+}
+
+// A length with any count of digits, up to the limit.
+fn any_length(edit rng: random.Rng, limit: Int) -> Int {
+  1 + rng.below(min(10.pow(rng.below(10)), limit))
+}
+
+test "no edge of a scaled crop strays by more than its proportions force it to" (seed: u64) {
+  var rng = random.new(seed)
+  photo = size(any_length(edit rng, max_length), any_length(edit rng, max_length))
+  width = any_length(edit rng, max_length)
+  height = geometry.Length.of(width * photo.height / photo.width + rng.below(2)) else return
+  scaled = size(width, height)
+  if not is_same_picture(photo, scaled) { return }
+
+  ratio = ratio_of(any_length(edit rng, 2000), any_length(edit rng, 2000))
+  fitted = ratio.largest_within(1 + rng.below(photo.width), photo.height) else return
+  crop = Rect {
+    ..fitted.bounds(),
+    x: rng.below(photo.width - fitted.width + 1),
+    y: rng.below(photo.height - fitted.height + 1),
+  }
+
+  expect scaled_crop(crop, ratio, photo, photo) == crop
+
+  unit = ratio.unit()
+  after = scaled_crop(crop, ratio, photo, scaled) else {
+    expect not scaled.bounds().contains(unit.bounds())
+    return
+  }
+
+  for (was, now) in [(crop.x, after.x), (crop.right(), after.right())] {
+    expect (now * photo.width - was * width).abs() <= (unit.width + 1) * photo.width
+  }
+
+  for (was, now) in [(crop.y, after.y), (crop.bottom(), after.bottom())] {
+    expect (now * photo.height - was * height).abs() <= (unit.height + 1) * photo.height
   }
 }
