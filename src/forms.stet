@@ -124,7 +124,10 @@ pub fn blame(misfit: Misfit) -> BadAnswer {
   message = misfit.message()
   match misfit {
     :blank_name | :name_taken(_) => BadAnswer { question: :title, message }
-    :box_outside(_) | :pin_outside(_) => BadAnswer { question: :size, message }
+    :box_outside(_)
+      | :pin_outside(_)
+      | :another_picture(_, _)
+      | :too_small_for_pin(_, _) => BadAnswer { question: :size, message }
     :pin_out_of_proportion(_) => BadAnswer {
       question: :ratio,
       message: "Unpin this shape before you change its proportions.",

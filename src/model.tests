@@ -157,3 +157,11 @@ pub fn nearest_crop(pin: Rect, ratio: Ratio, photo: Dimensions, scaled: Dimensio
     (side_error.abs(), -crop.width, x_error.abs() + y_error.abs(), -crop.x - crop.y)
   })
 }
+
+// Whether the height is the one that the width implies, rounded down or up, or the other way round.
+pub fn is_copy(photo: Dimensions, scaled: Dimensions) -> Bool {
+  height = F64(scaled.width * photo.height) / F64(photo.width)
+  width = F64(scaled.height * photo.width) / F64(photo.height)
+  [height.floor(), height.ceil()].has(F64(scaled.height))
+    or [width.floor(), width.ceil()].has(F64(scaled.width))
+}

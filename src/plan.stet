@@ -5,6 +5,7 @@ import ./boxes { MarkedBox, works }
 import ./exceptions { Exceptions }
 import ./geometry { Dimensions, Ratio, Rect }
 import ./headline { Share }
+import ./scaling { is_same_picture, scaled_area, scaled_crop }
 import ./shapes { Outcome, Shape }
 
 pub type Plan {
@@ -116,7 +117,8 @@ pub spec fn stored_at<T: Exact>(items: [T], at: Int, item: T) -> [T] {
   if 0 <= at < items.size { items.with_item_at(at, item) } else { items + [item] }
 }
 
-// Why some parts don't make a plan. Each case has the name of the box or the shape, or both.
+// Why some parts don't make a plan, or a plan can't be scaled. A Text is the name of a box or a
+// shape.
 pub type Misfit =
   | blank_name
   | name_taken(Text)
@@ -128,6 +130,8 @@ pub type Misfit =
   | two_exceptions(shape: Text, box: Text)
   | trimmed_but_not_kept(shape: Text, box: Text)
   | trim_as_own_mark(Text)
+  | another_picture(photo: Dimensions, scaled: Dimensions)
+  | too_small_for_pin(shape: Text, ratio: Ratio)
 
 pub fn Misfit.message(self) -> Text {
   match self {
@@ -143,6 +147,12 @@ pub fn Misfit.message(self) -> Text {
     :trimmed_but_not_kept(shape, box) =>
       "The shape {shape} trims {box}, so that box's own mark has to be keep."
     :trim_as_own_mark(name) => "The box {name} is marked trim, which can only be an exception."
+    :another_picture(photo, scaled) => {
+      height = (scaled.width * photo.height).ceil_div(photo.width)
+      "That isn't the same picture as {photo}. For that width, try {scaled.width}x{height}."
+    }
+    :too_small_for_pin(shape, ratio) =>
+      "That's too small for the crop pinned for {shape}. An exact {ratio} needs {ratio.unit()}."
   }
 }
 
@@ -225,6 +235,22 @@ pub fn Plan.with_photo(self, photo: Dimensions) -> Plan {
   claim if succeeds { result.is_made_of(photo, @boxes, @shapes) }
 
   Plan.new(photo, copy @boxes, copy @shapes)
+}
+
+// The same plan, for a larger or smaller copy of the photograph.
+pub fn Plan.scaled_to(self, scaled: Dimensions) -> Plan {
+  if not is_same_picture(@photo, scaled) { fail Misfit.another_picture(@photo, scaled) }
+
+  boxes = @boxes.map(box => MarkedBox { ..box, area: scaled_area(box.area, @photo, scaled) })
+  shapes = @shapes.map(shape => with_scaled_pin(shape, @photo, scaled))
+  Plan.new(scaled, boxes, shapes)
+}
+
+fn with_scaled_pin(shape: Shape, photo: Dimensions, scaled: Dimensions) -> Shape {
+  crop = shape.pin else return shape
+  pin = scaled_crop(crop, shape.ratio, photo, scaled)
+    else fail Misfit.too_small_for_pin(shape.name, shape.ratio)
+  Shape { ..shape, pin }
 }
 
 // Replaces a box, or adds one if `at` is the number of boxes.

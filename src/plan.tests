@@ -1,3 +1,4 @@
+import random
 import ./exceptions { Exceptions }
 import ./model { box, rect }
 
@@ -72,4 +73,66 @@ test "only an exception can trim, and only a box to keep" {
     "Phone header",
     _,
   )
+}
+
+test "a copy that's too small for a shape is refused only if that shape is pinned" {
+  (plan, tiny) = (with_tile_pinned(rect(0, 0, 1000, 1000)), Dimensions { width: 15, height: 10 })
+  expect plan.scaled_to(tiny).outcomes[2] == :photo_too_small
+
+  pinned = plan.with_shape(2, Shape { ..plan.shapes[2], pin: rect(0, 0, 900, 1600) })
+  expect pinned.scaled_to(tiny) fails :too_small_for_pin("Phone header", _)
+}
+
+test "boxes that touched may overlap in a copy, and are then in the way" {
+  plan = campus()
+    .with_box(0, box(:keep, 0, 0, 1001, 500))
+    .with_box(1, box(:leave_out, 1001, 0, 500, 500))
+  expect plan.outcomes[1] is :suggested(_)
+  expect plan.scaled_to(Dimensions { width: 3000, height: 2000 }).outcomes[1] is :blocked(_)
+}
+
+// A small plan, about half of whose shapes are pinned.
+fn any_plan(edit rng: random.Rng) -> Plan {
+  photo = model.any_photo(edit rng)
+  var boxes = model.any_boxes(edit rng, photo)
+  for at in 0..boxes.size { boxes[at].name = "Box {at}" }
+  Plan.new(photo, boxes, List.filled_by(rng.below(4), at => {
+    ratio = model.any_ratio(edit rng)
+    crops = model.working_crops(photo, ratio, [])
+    Shape {
+      name: "Shape {at}",
+      ratio,
+      headline: model.any_share(edit rng),
+      pin: crops.get(rng.below(2 * crops.size + 1)),
+      exceptions: model.any_exceptions(edit rng, boxes),
+    }
+  }))
+}
+
+test "scaling to any small size agrees with the model" (seed: u64) {
+  var rng = random.new(seed)
+  plan = any_plan(edit rng)
+  expect plan.scaled_to(plan.photo) == plan
+
+  for _ in 0..10 {
+    scaled = model.any_photo(edit rng)
+    shapes = plan.shapes.map(shape => Shape {
+      ..shape,
+      pin: model.nearest_crop(shape.pin else return shape, shape.ratio, plan.photo, scaled),
+    })
+
+    if not model.is_copy(plan.photo, scaled) {
+      expect plan.scaled_to(scaled) fails :another_picture(_, _)
+    } else if shapes.count(shape => shape.pin is none)
+        > plan.shapes.count(shape => shape.pin is none) {
+      expect plan.scaled_to(scaled) fails :too_small_for_pin(_, _)
+    } else {
+      boxes = plan.boxes.map(each => MarkedBox {
+        ..each,
+        area: model.pixels_showing(each.area, plan.photo, scaled),
+      })
+
+      expect plan.scaled_to(scaled) == Plan.new(scaled, boxes, shapes)
+    }
+  }
 }
