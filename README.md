@@ -47,7 +47,8 @@ The picture and the list of boxes have the marks of the selected shape, and each
 | `m` | Changes a box's own mark, and leaves its exceptions. It's refused while any shape trims the box |
 | `o` | Steps the selected box's exception, for the shape that's shown, through whole, trim, leave out, keep and none. It skips the box's own mark, and trim unless that mark is keep |
 | `d` | Deletes the selected box or shape, with its exceptions |
-| `a`, `z` | Adds a shape, or changes the photograph's size |
+| `a`, `z` | Adds a shape, or changes the photograph's size without scaling anything |
+| `c` | Scales the plan to a larger or smaller copy of the photograph |
 | `u`, `r` | Undoes, or redoes |
 | `s`, `q` | Saves, or quits |
 

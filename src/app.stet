@@ -45,7 +45,7 @@ pub type App {
   }
 
   // Only these can move a pin, and each has claims that say how.
-  claim every pub method except [toggle_pin, finish_placing, delete, undo, redo] {
+  claim every pub method except [toggle_pin, finish_placing, submit, delete, undo, redo] {
     @plan.keeps_pins_of(old @plan)
   }
 
@@ -341,6 +341,9 @@ pub fn App.delete(edit self) {
 pub fn App.submit(edit self, form: Form) {
   claim if succeeds { @plan == form.applied_to(old @plan) } else { @plan == old @plan }
 
+  // Only scaling moves a pin.
+  claim form.subject == :scaled_photo or @plan.keeps_pins_of(old @plan)
+
   // No form costs a step that could have been undone.
   claim if form.subject is :first_photo | :box_name(_) or @plan == old @plan {
     @past == old @past
@@ -353,7 +356,7 @@ pub fn App.submit(edit self, form: Form) {
   match form.subject {
     // There's no size before the first to go back to, and a new box is undone along with its name.
     :first_photo | :box_name(_) => @plan = changed
-    :photo | :box(_) => @accept(changed)
+    :photo | :scaled_photo | :box(_) => @accept(changed)
     :shape(at) => {
       (@focus, @shape_at) = (:shapes, at)
       @accept(changed)

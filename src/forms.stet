@@ -18,7 +18,7 @@ pub table Question | label: Str    | hint: Str {
 pub data Field { question: Question, answer: Text = "" }
 
 // What a form describes. A number is the position of a box or a shape in the plan.
-pub type Subject = first_photo | photo | box_name(Size) | box(Size) | shape(Size)
+pub type Subject = first_photo | photo | scaled_photo | box_name(Size) | box(Size) | shape(Size)
 
 pub data Form { subject: Subject, title: Text, fields: List<Field>, problem: Text = "" }
 
@@ -34,6 +34,10 @@ pub fn photo_form() -> Form {
 }
 
 pub fn first_photo_form() -> Form { Form { ..photo_form(), subject: :first_photo } }
+
+pub fn scaled_photo_form() -> Form {
+  Form { ..photo_form(), subject: :scaled_photo, title: "How large is the copy to scale to?" }
+}
 
 pub fn box_name_form(at: Size) -> Form {
   Form {
@@ -80,15 +84,17 @@ pub fn shape_form(at: Size, shape: Shape) -> Form {
 
 // Returns the plan with these answers in it.
 pub fn Form.applied_to(self, current: Plan) -> Plan {
-  // No form moves, adds or drops a pin, or changes an exception.
+  // No form changes an exception, and only scaling moves a pin.
   claim if succeeds {
-    result.keeps_pins_of(current) and result.keeps_exceptions_of(current)
+    result.keeps_exceptions_of(current)
+      and (@subject == :scaled_photo or result.keeps_pins_of(current))
   }
 
   // A form stores what was typed, and changes nothing but its subject.
   claim if succeeds {
     match @subject {
       :first_photo | :photo => result.is_made_of(@size(), current.boxes, current.shapes)
+      :scaled_photo => result == current.scaled_to(@size())
       :box_name(_) if @name().is_empty() => result == current
       :box_name(at) => result.differs_only_in_box(current, at)
         and result.boxes[at] == MarkedBox { ..current.boxes[at], name: @name() }
@@ -105,6 +111,7 @@ pub fn Form.applied_to(self, current: Plan) -> Plan {
 
   match @subject {
     :first_photo | :photo => current.with_photo(@size())
+    :scaled_photo => current.scaled_to(@size())
     :box_name(_) if @name().is_empty() => current
     :box_name(at) => current.with_box(at, MarkedBox { ..current.boxes[at], name: @name() })
     :box(at) =>

@@ -109,6 +109,7 @@ fn press_while_browsing(edit state: App, key: Key) -> Bool {
     :char('d') | :delete => state.delete()
     :char('a') => state.show_form(forms.new_shape_form(state.plan.shapes.size))
     :char('z') => state.show_form(forms.photo_form())
+    :char('c') => state.show_form(forms.scaled_photo_form())
     :char('u') => state.undo()
     :char('r') => state.redo()
     :char('s') => state.save()
@@ -182,6 +183,7 @@ pub fn hints(state: App) -> [List<Hint>; 2] {
       hint("k x w", "draw box"),
       hint("a", "add shape"),
       hint("z", "size"),
+      hint("c", "scale"),
       hint("u r", "undo, redo"),
       hint("s", "save"),
       hint("q", "quit"),

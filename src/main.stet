@@ -14,7 +14,8 @@ import ./keys
 import ./plan_file
 import ./view
 
-// Only a key can ask for these. All of App's other methods leave every pin and exception as it is.
+// Only a key can ask for these. All of App's other methods leave every pin and exception as it is,
+// except that `submit` scales the pins for the form that asks for a copy's size.
 claim never uses App.change_exception except [keys.press]
 claim never uses App.toggle_pin except [keys.press]
 claim never uses App.delete except [keys.press]
