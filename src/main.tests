@@ -205,6 +205,7 @@ table Place       | keys: Str         | is_form: Bool {
   editing_a_shape | "e"               | true
   adding_a_shape  | "aLink card\t2:1" | true
   sizing          | "z7000x5000"      | true
+  scaling         | "c3000x2000"      | true
 }
 
 test "wherever Alt and a key are pressed, nothing changes but the text of a form's current field" {

@@ -277,7 +277,16 @@ test "every shape can be deleted" {
 
 test "each change is undone and redone in one step" {
   var editor = after_typing(["6000x4000\r"]), plans = List<Plan>()
-  for keys in ["k{left}{left}\rTower\r", "m", "o", "o", "{left}\r{up}\r", "d", "z7000x5000\r"] {
+  for keys in [
+    "k{left}{left}\rTower\r",
+    "m",
+    "o",
+    "o",
+    "{left}\r{up}\r",
+    "d",
+    "z7000x5000\r",
+    "c700x500\r",
+  ] {
     plans.push(editor.state.plan)
     editor.press(keys)
   }
@@ -383,6 +392,8 @@ const wandering_keys: List<Text> = [
   "aWide\t5:2\t50x50\r",
   "z14x9\r",
   "z9x12\r",
+  "c7x5\r",
+  "c12x9\r",
 ]
 
 fn expect_rules_hold(current: Plan) {
@@ -483,7 +494,7 @@ fn opened_on_a_large_screen() -> Editor {
 fn any_apt_keys(edit rng: random.Rng, mode: app.Mode) -> Text {
   choices: List<Text> = match mode {
     :browsing => [up, down, left, right, right, "\r", "\x03"]
-      + "kxwwppmoooeeazdurssq".char_list().map(key => "{key}")
+      + "kxwwppmoooeeazccdurssq".char_list().map(key => "{key}")
     :placing(_) => [up, down, left, right].map(arrow => arrow.repeat(1 + rng.below(5)))
       + [" ", " {left}{left}", "\r", "\r", "\r", escape, "\x03"]
     :answering(form) if form.problem.is_empty() => [
@@ -669,6 +680,7 @@ test "an exception outlasts every other edit of its box and its shape" {
     "\r{left} {down}\r",
     "w\rDean\r",
     "z7000x5000\r",
+    "c3500x2500\r",
     "{right}e{clear_field}Tall\t{clear_field}1:2\r",
     "p",
     "\r{left}\r",

@@ -1,8 +1,9 @@
 #!/usr/bin/env python3
 """Opens plans with far more boxes than anyone would draw in the built program, $PROGRAM, saves
-them, and checks the coordinates in the file."""
+them as they are and scaled, and checks the coordinates in the file."""
 import fcntl
 import json
+import math
 import os
 import pty
 import random
@@ -10,6 +11,7 @@ import struct
 import subprocess
 import termios
 import time
+from fractions import Fraction
 
 SHAPES = [("Banner", 3, 1, 35, 30), ("Tile", 1, 1, 10, 5), ("Phone", 9, 16, 80, 12), ("Card", 1200, 630, 50, 20)]
 
@@ -48,7 +50,7 @@ def with_exceptions(plan):
     return plan
 
 
-def open_and_save(plan):
+def open_and_save(plan, keys=""):
     with open("plan.json", "w") as file:
         json.dump(plan, file)
 
@@ -60,7 +62,7 @@ def open_and_save(plan):
     while b"Not yet saved" not in screen:
         screen += os.read(keyboard, 4096)
 
-    os.write(keyboard, b"sq")
+    os.write(keyboard, f"{keys}sq".encode())
     try:
         while os.read(keyboard, 4096):
             pass
@@ -105,6 +107,20 @@ def check(saved, expects_crops):
             assert not headline or shared_pixels(headline, area) == 0, (shape, box)
 
 
+def check_scaled(plan, saved):
+    assert len(saved["boxes"]) == len(plan["boxes"])
+    for given, box in zip(plan["boxes"], saved["boxes"]):
+        assert (box["name"], box["mark"]) == (given["name"], given["mark"])
+        before, after = given["area"], box["area"]
+        for start, side in [("x", "width"), ("y", "height")]:
+            change = Fraction(saved["photo"][side], plan["photo"][side])
+            assert after[start] == math.floor(before[start] * change), (given, box)
+            assert after[start] + after[side] == math.ceil((before[start] + before[side]) * change), (given, box)
+
+    for given, shape in zip(plan["shapes"], saved["shapes"]):
+        assert shape["exceptions"] == given["exceptions"][::-1], shape
+
+
 for title, plan, expects_crops in [
     ("small whole boxes", crowded_plan(6000, 4000, ["whole"] * 300, 0.005), True),
     ("large whole boxes", crowded_plan(6000, 4000, ["whole"] * 300, 0.1), True),
@@ -120,3 +136,16 @@ for title, plan, expects_crops in [
     for given, shape in zip(plan["shapes"], saved["shapes"]):
         assert shape.get("exceptions", []) == given.get("exceptions", [])[::-1], shape
     print(f"{title}: {time.monotonic() - started:.2f} s")
+
+for photo, (width, height) in [
+    ((6000, 4000), (2560, 1707)),
+    ((6000, 4000), (10**9, 666_666_667)),
+    ((10**9, 10**9), (10**9 - 1, 10**9 - 1)),
+]:
+    started = time.monotonic()
+    plan = with_exceptions(crowded_plan(*photo, ["whole"] * 299 + ["keep"], 0.02))
+    saved = open_and_save(plan, f"c{width}x{height}\r")
+    assert saved["photo"] == {"width": width, "height": height}
+    check(saved, expects_crops=True)
+    check_scaled(plan, saved)
+    print(f"scaled from {photo[0]} wide to {width}: {time.monotonic() - started:.2f} s")
