@@ -1,5 +1,5 @@
 // Carries rectangles from a photograph over to a larger or smaller copy of it.
-import ./geometry { Dimensions, Length, Offset, Ratio, Rect }
+import ./geometry { Dimensions, Length, Offset, Ratio, Rect, is_multiple }
 
 // Whether either side of `scaled` is the one that its other side implies, rounded down or up.
 pub fn is_same_picture(photo: Dimensions, scaled: Dimensions) -> Bool {
@@ -56,20 +56,33 @@ fn scaled_span(start: Offset, length: Length, from: Length, to: Length) -> (Offs
 // small for any crop with these proportions.
 pub fn scaled_crop(crop: Rect, ratio: Ratio, photo: Dimensions, scaled: Dimensions) -> Rect? {
   require photo.bounds().contains(crop), ratio.matches(crop)
+  claim (result is not none) == scaled.bounds().contains(ratio.unit().bounds())
+  claim if result is some(after) { is_scaled_crop(after, crop, ratio, photo, scaled) }
+  claim if scaled == photo { result == crop }
 
   unit = ratio.unit()
   most_units = min(scaled.width / unit.width, scaled.height / unit.height)
   if most_units < 1 { return none }
 
-  // The changes in width and in height may differ a little. Going by the longer side keeps the
-  // effect of that on the other one under a pixel.
-  nearest_units = if crop.width >= crop.height {
-    nearest(crop.width / unit.width * scaled.width, photo.width)
-  } else {
-    nearest(crop.height / unit.height * scaled.height, photo.height)
+  prove every other: Rect {
+    if scaled.bounds().contains(other) and ratio.matches(other) {
+      is_in_units(other.width, unit.width, most_units)
+        and is_in_units(other.height, unit.height, most_units)
+    }
+  } by {
+    if scaled.bounds().contains(other) and ratio.matches(other) {
+      counts_units(other.width, other.height, unit, scaled)
+    }
   }
 
-  units = nearest_units.clamp(1, most_units)
+  // The changes in width and in height may differ a little. Going by the longer side keeps the
+  // effect of that on the other one under a pixel.
+  units = if crop.width >= crop.height {
+    nearest_units(crop.width, unit.width, most_units, photo.width, scaled.width)
+  } else {
+    nearest_units(crop.height, unit.height, most_units, photo.height, scaled.height)
+  }
+
   (width, height) = (units * unit.width, units * unit.height)
   Rect {
     x: centered_start(width, crop.x, crop.width, photo.width, scaled.width),
@@ -77,6 +90,77 @@ pub fn scaled_crop(crop: Rect, ratio: Ratio, photo: Dimensions, scaled: Dimensio
     width,
     height,
   }
+}
+
+// No crop of the copy has a longer side that's nearer to the scaled one, and none of the same size
+// has a middle that's nearer.
+pub spec fn is_scaled_crop(
+  after: Rect,
+  before: Rect,
+  ratio: Ratio,
+  photo: Dimensions,
+  scaled: Dimensions,
+) -> Bool {
+  scaled.bounds().contains(after)
+    and ratio.matches(after)
+    and is_centered(after.x, after.width, 2 * before.x + before.width, photo.width, scaled.width)
+    and is_centered(
+      after.y,
+      after.height,
+      2 * before.y + before.height,
+      photo.height,
+      scaled.height,
+    )
+    and every other: Rect {
+      if scaled.bounds().contains(other) and ratio.matches(other) {
+        side_error(after, before, photo, scaled) <= side_error(other, before, photo, scaled)
+      }
+    }
+}
+
+// Distances in the copy are multiplied by the photograph's side, to keep them whole.
+spec fn side_error(after: Rect, before: Rect, photo: Dimensions, scaled: Dimensions) -> Int {
+  if before.width >= before.height {
+    distance(after.width * photo.width, before.width * scaled.width)
+  } else {
+    distance(after.height * photo.height, before.height * scaled.height)
+  }
+}
+
+spec fn is_centered(start: Int, length: Int, twice_middle: Int, from: Int, to: Int) -> Bool {
+  every other in 0..=to - length {
+    distance((2 * start + length) * from, twice_middle * to)
+      <= distance((2 * other + length) * from, twice_middle * to)
+  }
+}
+
+spec fn distance(a: Int, b: Int) -> Int { max(a - b, b - a) }
+
+// How many units come nearest to a length, once a side of `from` pixels has `to`.
+fn nearest_units(length: Length, unit: Length, most: Length, from: Length, to: Length) -> Length {
+  claim result <= most
+  claim every other: Int {
+    if is_in_units(other, unit, most) {
+      distance(result * unit * from, length * to) <= distance(other * from, length * to)
+    }
+  }
+
+  claim if to == from and is_in_units(length, unit, most) { result * unit == length }
+
+  nearest(length * to, unit * from, 1, most)
+}
+
+spec fn is_in_units(length: Int, unit: Length, most: Int) -> Bool {
+  length % unit == 0 and 1 <= length / unit <= most
+}
+
+proof fn counts_units(width: Length, height: Length, unit: Dimensions, limit: Dimensions) {
+  require is_multiple(width, height, unit.width, unit.height),
+    width <= limit.width,
+    height <= limit.height
+
+  spec most = min(limit.width / unit.width, limit.height / unit.height)
+  claim is_in_units(width, unit.width, most) and is_in_units(height, unit.height, most)
 }
 
 // Where a run of `wanted` pixels starts if it's to have the same middle as an earlier run, as
@@ -89,13 +173,19 @@ fn centered_start(
   to: Length,
 ) -> Offset {
   require wanted <= to
+  claim result + wanted <= to and is_centered(result, wanted, 2 * start + length, from, to)
+  claim if to == from and wanted == length and start + length <= from { result == start }
 
-  nearest((2 * start + length) * to - wanted * from, 2 * from).clamp(0, to - wanted)
+  nearest((2 * start + length) * to - wanted * from, 2 * from, 0, to - wanted)
 }
 
-// Divides, and rounds a half up.
-fn nearest(numerator: Int, denominator: Int) -> Int {
-  require denominator > 0
+// The number from `low` to `high` that's nearest to a fraction. A tie goes to the larger.
+fn nearest(numerator: Int, denominator: Int, low: Int, high: Int) -> Int {
+  require denominator > 0, low <= high
+  claim low <= result <= high
+  claim every other in low..=high {
+    distance(result * denominator, numerator) <= distance(other * denominator, numerator)
+  }
 
-  (2 * numerator + denominator).floor_div(2 * denominator)
+  (2 * numerator + denominator).floor_div(2 * denominator).clamp(low, high)
 }
