@@ -341,8 +341,12 @@ pub fn App.delete(edit self) {
 pub fn App.submit(edit self, form: Form) {
   claim if succeeds { @plan == form.applied_to(old @plan) } else { @plan == old @plan }
 
-  // Only scaling moves a pin.
-  claim form.subject == :scaled_photo or @plan.keeps_pins_of(old @plan)
+  // Only scaling moves a pin, and it loses nothing.
+  claim if succeeds and form.subject == :scaled_photo {
+    @plan.is_scaled_from(old @plan)
+  } else {
+    @plan.keeps_pins_of(old @plan)
+  }
 
   // No form costs a step that could have been undone.
   claim if form.subject is :first_photo | :box_name(_) or @plan == old @plan {

@@ -94,7 +94,7 @@ pub fn Form.applied_to(self, current: Plan) -> Plan {
   claim if succeeds {
     match @subject {
       :first_photo | :photo => result.is_made_of(@size(), current.boxes, current.shapes)
-      :scaled_photo => result == current.scaled_to(@size())
+      :scaled_photo => result.photo == @size() and result.is_scaled_from(current)
       :box_name(_) if @name().is_empty() => result == current
       :box_name(at) => result.differs_only_in_box(current, at)
         and result.boxes[at] == MarkedBox { ..current.boxes[at], name: @name() }

@@ -5,7 +5,7 @@ import ./boxes { MarkedBox, works }
 import ./exceptions { Exceptions }
 import ./geometry { Dimensions, Ratio, Rect }
 import ./headline { Share }
-import ./scaling { is_same_picture, scaled_area, scaled_crop }
+import ./scaling { is_same_picture, is_scaled_area, is_scaled_crop, scaled_area, scaled_crop }
 import ./shapes { Outcome, Shape }
 
 pub type Plan {
@@ -110,6 +110,32 @@ pub spec fn Plan.differs_only_in_exception(self, earlier: Plan, at: Int, box_at:
     and every other in 0..@boxes.size {
       other == box_at or @shapes[at].exceptions.get(other) == shape.exceptions.get(other)
     }
+}
+
+// Whether the boxes and the pins have followed the photograph to its size, and all else is as it
+// was.
+pub spec fn Plan.is_scaled_from(self, earlier: Plan) -> Bool {
+  @boxes.size == earlier.boxes.size
+    and @shapes.size == earlier.shapes.size
+    and (every at, box in earlier.boxes {
+      @boxes[at] == MarkedBox { ..box, area: @boxes[at].area }
+        and is_scaled_area(@boxes[at].area, box.area, earlier.photo, @photo)
+    })
+    and every at, shape in earlier.shapes {
+      is_scaled_shape(@shapes[at], shape, earlier.photo, @photo)
+    }
+}
+
+spec fn is_scaled_shape(
+  after: Shape,
+  before: Shape,
+  photo: Dimensions,
+  scaled: Dimensions,
+) -> Bool {
+  crop = before.pin else return after == before
+  after.pin is some(pin)
+    and after == Shape { ..before, pin }
+    and is_scaled_crop(pin, crop, before.ratio, photo, scaled)
 }
 
 // The same items in the same order, but with `item` at this position, which may be a new last one.
@@ -239,6 +265,11 @@ pub fn Plan.with_photo(self, photo: Dimensions) -> Plan {
 
 // The same plan, for a larger or smaller copy of the photograph.
 pub fn Plan.scaled_to(self, scaled: Dimensions) -> Plan {
+  claim succeeds
+    == (is_same_picture(@photo, scaled) and every shape in @shapes { can_be_scaled(shape, scaled) })
+  claim if succeeds { result.photo == scaled and result.is_scaled_from(self) }
+  claim if scaled == @photo { succeeds and result == self }
+
   if not is_same_picture(@photo, scaled) { fail Misfit.another_picture(@photo, scaled) }
 
   boxes = @boxes.map(box => MarkedBox { ..box, area: scaled_area(box.area, @photo, scaled) })
@@ -246,7 +277,16 @@ pub fn Plan.scaled_to(self, scaled: Dimensions) -> Plan {
   Plan.new(scaled, boxes, shapes)
 }
 
+// A pin needs room for the smallest crop of its shape.
+spec fn can_be_scaled(shape: Shape, scaled: Dimensions) -> Bool {
+  shape.pin is none or scaled.bounds().contains(shape.ratio.unit().bounds())
+}
+
 fn with_scaled_pin(shape: Shape, photo: Dimensions, scaled: Dimensions) -> Shape {
+  claim succeeds == can_be_scaled(shape, scaled)
+  claim if succeeds { is_scaled_shape(result, shape, photo, scaled) }
+  claim if succeeds and scaled == photo { result == shape }
+
   crop = shape.pin else return shape
   pin = scaled_crop(crop, shape.ratio, photo, scaled)
     else fail Misfit.too_small_for_pin(shape.name, shape.ratio)
@@ -377,6 +417,29 @@ pub proof fn no_shape_affects_another(plan: Plan, at: Size, other: Plan, other_a
   require other.photo == plan.photo, other.boxes == plan.boxes
   require other.shapes[other_at] == plan.shapes[at]
   claim other.outcomes[other_at] == plan.outcomes[at]
+}
+
+// The eleventh rule in NOTES.md, in pixels: if a pixel of the copy shows any part of one that a box
+// had, the box has it.
+pub proof fn scaling_uncovers_nothing(
+  before: Plan,
+  after: Plan,
+  at: Size,
+  x: Int,
+  y: Int,
+  copy_x: Int,
+  copy_y: Int,
+) {
+  require after.is_scaled_from(before), at < before.boxes.size
+  require before.boxes[at].area.has_pixel(x, y)
+  require shows_part_of(copy_x, after.photo.width, x, before.photo.width)
+  require shows_part_of(copy_y, after.photo.height, y, before.photo.height)
+  claim after.boxes[at].area.has_pixel(copy_x, copy_y)
+}
+
+// Whether one of `count` columns or rows overlaps one of `other_count` that span the same picture.
+spec fn shows_part_of(at: Int, count: Int, other_at: Int, other_count: Int) -> Bool {
+  at * other_count < (other_at + 1) * count and other_at * count < (at + 1) * other_count
 }
 
 // The editor is never sent after a box that isn't there, or left with no crop once she has deleted
