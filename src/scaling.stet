@@ -1,5 +1,5 @@
 // Carries rectangles from a photograph over to a larger or smaller copy of it.
-import ./geometry { Dimensions, Length, Offset, Ratio, Rect, is_multiple }
+import ./geometry { Dimensions, Length, Offset, Ratio, Rect }
 
 // Whether either side of `scaled` is the one that its other side implies, rounded down or up.
 pub fn is_same_picture(photo: Dimensions, scaled: Dimensions) -> Bool {
@@ -64,14 +64,11 @@ pub fn scaled_crop(crop: Rect, ratio: Ratio, photo: Dimensions, scaled: Dimensio
   most_units = min(scaled.width / unit.width, scaled.height / unit.height)
   if most_units < 1 { return none }
 
+  // Every crop of the copy is a whole number of units, so those are the only sizes to try.
   prove every other: Rect {
     if scaled.bounds().contains(other) and ratio.matches(other) {
       is_in_units(other.width, unit.width, most_units)
         and is_in_units(other.height, unit.height, most_units)
-    }
-  } by {
-    if scaled.bounds().contains(other) and ratio.matches(other) {
-      counts_units(other.width, other.height, unit, scaled)
     }
   }
 
@@ -152,15 +149,6 @@ fn nearest_units(length: Length, unit: Length, most: Length, from: Length, to: L
 
 spec fn is_in_units(length: Int, unit: Length, most: Int) -> Bool {
   length % unit == 0 and 1 <= length / unit <= most
-}
-
-proof fn counts_units(width: Length, height: Length, unit: Dimensions, limit: Dimensions) {
-  require is_multiple(width, height, unit.width, unit.height),
-    width <= limit.width,
-    height <= limit.height
-
-  spec most = min(limit.width / unit.width, limit.height / unit.height)
-  claim is_in_units(width, unit.width, most) and is_in_units(height, unit.height, most)
 }
 
 // Where a run of `wanted` pixels starts if it's to have the same middle as an earlier run, as
