@@ -37,6 +37,8 @@ A shape may make an **exception** for a box: whole, trim, leave out or keep. For
 
 The picture and the list of boxes have the marks of the selected shape, and each preview has its own shape's. An exception has a star, as in `whole*` or `in the way*`, and so does the name of a shape that has any. A trimmed box is drawn with dashes, or as `▚`.
 
+If the site shrinks your upload, or the original comes after a proof, `c` **scales** the plan to that copy's size. It has to be the same picture: its height is the one that its width implies, rounded down or up, or the other way round. Each box's edges are rounded outward, so it still covers what it outlined. A pin stays pinned, and frames the same part as nearly as its exact proportions allow. The suggested crops are worked out again. A copy that's too small for any crop of a pinned shape is refused until you unpin it.
+
 | Key | What it does |
 |-|-|
 | `k` `x` `w` | Draws a box around something to keep, to leave out, or that may appear only whole |
@@ -83,14 +85,20 @@ A shape that has exceptions also has a member such as `"exceptions": [{"box": "S
 - A box gets a warning just if it's named as in the way, or a pinned crop breaks its rule. Putting that on the screen, with the right shape's marks, is only tested.
 
 **Edits.**
-- An edit stores the size, the box or the shape that it was given, and keeps all the rest, in order. It's refused just if a box or a pin wouldn't fit, a pin would have the wrong proportions, a name would be blank or used twice, an exception would have no box, or trim would be anything but an exception for a box to keep.
-- A form stores its answers, changes only what it's about, and never moves a pin or changes an exception. Reading the answers from the typed text is only tested.
-- A pin changes only by `p`, by accepting a placement, by deleting its shape, or by undo and redo. The first three touch only the selected shape. Pinning takes the crop that was suggested, and a placement is accepted as it's shown.
+- Apart from scaling, an edit stores the size, the box or the shape that it was given, and keeps all the rest, in order. It's refused just if a box or a pin wouldn't fit, a pin would have the wrong proportions, a name would be blank or used twice, an exception would have no box, or trim would be anything but an exception for a box to keep.
+- A form stores its answers, changes only what it's about, and never changes an exception. Only the form for scaling moves a pin. Reading the answers from the typed text is only tested.
+- A pin changes only by `p`, by accepting a placement, by deleting its shape, by scaling, or by undo and redo. The first three touch only the selected shape. Pinning takes the crop that was suggested, and a placement is accepted as it's shown.
 - An exception changes only by `o`, by deleting its box or its shape, or by undo and redo. `o` changes just the selected shape's exception for the selected box, and a deletion leaves every other exception with its box and its shape. A new box or shape has none.
 - `m` is refused, with a warning, just if a shape trims the box. The warning's words are only tested.
 - A box goes only by being deleted, or by undo and redo.
 - Outside a form, a key that's read as having Alt changes nothing, saves nothing and doesn't quit. Telling Alt from Esc, and what it does in a form, are only tested.
 - Undo brings back the plan from before the last change. The first size isn't a step of its own, and nor is a new box's name.
+
+**Scaling.**
+- A size is refused just if it isn't the same picture, or is too small for any crop of a pinned shape. A refusal leaves the plan as it was, and so does the size that it already has, which isn't a step to undo.
+- Each box's left and top edges are scaled and rounded down, and its right and bottom edges up. It has every pixel of the copy that shows any part of what it outlined.
+- A pin stays pinned. No crop of the copy has a longer side that's nearer to that side's scaled length, and none of the same size has a middle that's nearer to the scaled middle.
+- Every box and shape is still there, in order, with its name, mark, proportions, headline size and exceptions. No shape gains a pin, and one undo brings back the plan from before.
 
 **The file.**
 - The saved text has all of the plan: the photograph, the boxes and their marks, and each shape's name, proportions, headline size, exceptions, pin, crop, headline spot and boxes in the way.
@@ -103,6 +111,7 @@ A shape that has exceptions also has a member such as `"exceptions": [{"box": "S
 
 ## What's only tested
 - Which of several equally large crops is chosen, with or without trimmed boxes, and which quiet spot. Both are compared with a model that tries every rectangle of a small photograph.
+- Which way a tie goes when a pin is scaled, against the same model, and that each of its edges ends up within its shape's smallest crop, plus a pixel, of where it should be. Also that scaling keeps the selection, and that a refusal leaves the form open and says why.
 - The screen's numbers, names, marks, stars and warnings. As random keys edit, save, quit and reopen a plan, each screen is compared with what a model makes of the file's text. Names and numbers of every length are tried at 80 columns.
 - The picture and the previews, pixel by pixel for small photographs. Rounding to cells has one example.
 - That each key does its job, the order that `o` goes in, how far an arrow moves things, which plan redo has waiting, and that main passes the opened plan to the interface.
@@ -117,6 +126,7 @@ A shape that has exceptions also has a member such as `"exceptions": [{"box": "S
 |-|-|
 | geometry, boxes | Rectangles, proportions, and what each mark asks of a crop |
 | region, search, headline, blockers | Finding a crop, a quiet spot, and the boxes in the way |
+| scaling | What a box or a pin becomes in a copy of the photograph |
 | exceptions, shapes, plan | Each shape's exceptions and its outcome, kept in step with the boxes |
 | plan_json, plan_file | The saved file |
 | app, placing, forms | The state of the interface, and what the editor can do |
