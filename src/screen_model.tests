@@ -23,7 +23,8 @@ pub data Exception { box: Text, mark: Mark }
 pub fn Document.parse(bytes: [u8]) -> Document { json.decode_strict<Document>(bytes) }
 
 // Checks a screen that's large enough to cut no text short. `box_at` is none if no box is selected.
-pub fn Document.expect_on(self, screen: Str, shape_at: Int, box_at: Int?) {
+// `refusal` is a warning that should have taken the status line's place.
+pub fn Document.expect_on(self, screen: Str, shape_at: Int, box_at: Int?, refusal: Text? = none) {
   lines = screen.lines().map(line => line.words().list().join(" "))
   expect screen.contains(" {@photo.width}×{@photo.height} ")
 
@@ -36,10 +37,15 @@ pub fn Document.expect_on(self, screen: Str, shape_at: Int, box_at: Int?) {
   expect inside_border(lines[top + 1]) == tiles.map(shape => @title_of(shape)).join(" ")
   expect screen.count("no crop works") == tiles.count(shape => shape.crop is none)
 
-  status_at = lines.find_last_where(line => line.contains("campus.json")) else panic("no status")
+  status_at = lines.find_last_where(line => if refusal is some(words) {
+    line == words
+  } else {
+    line.contains("campus.json")
+  }) else panic("no status")
+
   expect lines[bottom + 1..status_at].join(" ") == @sentences_on(@shapes.get(shape_at))
 
-  if box_at is some(at) and not lines[status_at].contains("before you quit?") {
+  if box_at is some(at) and refusal is none and not lines[status_at].contains("before you quit?") {
     label = labeled(@boxes[at], @shapes.get(shape_at))
     expect lines[status_at].starts_with("{label} is {spelled(@boxes[at].area)}. ")
   }
@@ -48,6 +54,13 @@ pub fn Document.expect_on(self, screen: Str, shape_at: Int, box_at: Int?) {
     rows = lines[1..top - 1].map(line => inside_border(line)).filter(row => not row.is_empty())
     expect rows == @boxes.map(box => row_of(box, @shapes.get(shape_at)))
   }
+}
+
+// What `m` says if a shape trims this box.
+pub fn Document.refusal_to_mark(self, box_at: Int) -> Text? {
+  box = @boxes[box_at]
+  shape = try @shapes.first_where(each => exception_for(box, each) == :trim)
+  "The shape {shape.name} trims {box.name}, so that box's own mark has to be keep."
 }
 
 // The positions that a title such as "Shapes 2–4 of 4" stands for. A plain one stands for all.

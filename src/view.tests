@@ -522,17 +522,27 @@ fn on_disk() -> Document? {
 }
 
 // Checks the screen against what a save would write, and returns that.
-fn Editor.checked_screen(self) -> Document {
+fn Editor.checked_screen(self, last_typed: Str = "") -> Document {
   shown = Document.parse(plan_json.encode(@state.shown()))
   box_at: Int? = if @state.focus == :boxes { @state.box_at } else { none }
-  shown.expect_on(@screen, @state.shape_at, box_at)
-  if @state.mode != :quitting { expect @screen.contains("Saved in") == (on_disk() == shown) }
+  refusal = if last_typed == "m" and box_at is some(at) { shown.refusal_to_mark(at) } else { none }
+  shown.expect_on(@screen, @state.shape_at, box_at, refusal)
+  if @state.mode != :quitting and refusal is none {
+    expect @screen.contains("Saved in") == (on_disk() == shown)
+  }
+
   shown
 }
 
 test "the screen shows the numbers and warnings that get saved, and so does the next run" (
   seed: u64,
 ) {
+  walk_and_check_screens(seed)
+}
+
+test "so does a walk in which m is refused" { walk_and_check_screens(64424509446) }
+
+fn walk_and_check_screens(seed: u64) {
   _ = after_typing(["12x9\r", "s"])
   var rng = random.new(seed), editor = opened_on_a_large_screen(), seen = editor.checked_screen()
   for _ in 0..60 {
@@ -541,7 +551,7 @@ test "the screen shows the numbers and warnings that get saved, and so does the 
     if typed == "s" or editor.session.has_quit() { expect on_disk() == seen }
     if editor.session.has_quit() { editor = opened_on_a_large_screen() }
 
-    shown = editor.checked_screen()
+    shown = editor.checked_screen(typed)
     if typed is "s" | "q" | "y" | "\x03" { expect shown == seen }
     expect_rules_hold(editor.state.shown())
     seen = shown
