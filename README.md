@@ -77,37 +77,46 @@ A shape that has exceptions also has a member such as `"exceptions": [{"box": "S
 ## What's proved
 **Crops.** These hold of every plan, whether it was drawn or read from a file. A box's mark here is the one that it has for the shape:
 - Every crop, suggested or pinned, lies inside the photograph, in whole pixels and at exactly its shape's proportions. A pinned shape's crop is its pin.
-- A suggested crop cuts through no box but one that its shape trims, whose own mark is always keep. It has the middle pixel of that box, all of each box marked keep, and none of one marked leave out.
+- A suggested crop has all of each box marked keep, none of one marked leave out, and all or none of one marked whole. It has the middle pixel of a box that its shape trims, and only a box whose own mark is keep can be trimmed.
 - It's at least three quarters as wide as the largest such crop. If any that wide has room for the headline, the suggested one does, and it's the largest that does. Otherwise it's the largest of all.
-- A shape goes without a crop only if none works. Unless the photograph itself is too small, boxes are then named, and those alone rule out every crop. Each belongs to a group that rules out every crop, but wouldn't without it. With all of them deleted, the shape gets a crop.
+- A shape goes without a crop only if none works. Unless the photograph itself is too small, boxes are then named, and those alone rule out every crop. Each is a needed part of some group of boxes that rules out every crop. With all of them deleted, the shape gets a crop.
 - A headline's spot has the size that was asked for, lies inside its crop and overlaps no box. It's missing only if the crop has no such spot.
 - One shape's exceptions never change another's crop, headline or boxes in the way.
-- A box gets a warning just if it's named as in the way, or a pinned crop breaks its rule. Putting that on the screen, with the right shape's marks, is only tested.
+- A box gets a warning if it's named as in the way or a pinned crop breaks its rule, and never otherwise. Putting that on the screen, with the right shape's marks, is only tested.
 
 **Edits.**
-- Apart from scaling, an edit stores the size, the box or the shape that it was given, and keeps all the rest, in order. It's refused just if a box or a pin wouldn't fit, a pin would have the wrong proportions, a name would be blank or used twice, an exception would have no box, or trim would be anything but an exception for a box to keep.
-- A form stores its answers, changes only what it's about, and never changes an exception. Only the form for scaling moves a pin. Reading the answers from the typed text is only tested.
-- A pin changes only by `p`, by accepting a placement, by deleting its shape, by scaling, or by undo and redo. The first three touch only the selected shape. Pinning takes the crop that was suggested, and a placement is accepted as it's shown.
+- Apart from scaling, an edit stores the size, the box or the shape that it was given, and keeps all the rest, in order.
+- Such an edit is refused if a box or a pin wouldn't fit, a pin would have the wrong proportions, a name would be blank or used twice, an exception would have no box, or trim would be anything but an exception for a box to keep. The plan accepts every other one.
+- A form stores its answers, changes only what it's about, and never changes an exception. Only the form for scaling moves a pin.
+- A pin changes only by `p`, by accepting a placement, by deleting its shape, by scaling, or by undo and redo. `p`, a placement and a deletion touch only the selected shape. Pinning takes the crop that was suggested, and a placement is accepted as it's shown.
 - An exception changes only by `o`, by deleting its box or its shape, or by undo and redo. `o` changes just the selected shape's exception for the selected box, and a deletion leaves every other exception with its box and its shape. A new box or shape has none.
-- `m` is refused, with a warning, just if a shape trims the box. The warning's words are only tested.
+- `m` is refused, with a warning, if a shape trims the box, and never otherwise. The warning's words are only tested.
 - A box goes only by being deleted, or by undo and redo.
 - Outside a form, a key that's read as having Alt changes nothing, saves nothing and doesn't quit. Telling Alt from Esc, and what it does in a form, are only tested.
 - Undo brings back the plan from before the last change. The first size isn't a step of its own, and nor is a new box's name.
 
 **Scaling.**
-- A size is refused just if it isn't the same picture, or is too small for any crop of a pinned shape. A refusal leaves the plan as it was, and so does the size that it already has, which isn't a step to undo.
+- The plan accepts a size if one of its sides is what the other implies, rounded down or up, and it has room for a crop of each pinned shape. It refuses every other size. That goes by the size that the plan has now, so the true original of a rounded proof may be refused: 6000×4000 scales to 1024×683, but 1024×683 doesn't scale to 6000×4000.
+- A refusal leaves the plan as it was. So does scaling to the size that it already has, which isn't a step to undo.
 - Each box's left and top edges are scaled and rounded down, and its right and bottom edges up. It has every pixel of the copy that shows any part of what it outlined.
-- A pin stays pinned. No crop of the copy has a longer side that's nearer to that side's scaled length, and none of the same size has a middle that's nearer to the scaled middle.
+- A pin stays pinned. Its longer side is as near to its scaled length as exact proportions and the copy's size allow, and its middle is then as near as it can be to its scaled middle. That takes no account of the boxes, so it may come to cut one.
 - Every box and shape is still there, in order, with its name, mark, proportions, headline size and exceptions. No shape gains a pin, and one undo brings back the plan from before.
 
 **The file.**
 - The saved text has all of the plan: the photograph, the boxes and their marks, and each shape's name, proportions, headline size, exceptions, pin, crop, headline spot and boxes in the way.
-- That text is accepted when it's opened, and gives the same plan, with the same suggested crops. Any other file that's accepted keeps its boxes, its pins and its exceptions, and has no exception that names a missing box, repeats a box or trims one that it may not. Only a missing file starts a new plan, and opening writes nothing.
+- That text decodes to the same plan, with the same suggested crops. Any other text that decodes, such as one edited by hand, keeps its boxes, its pins and its exceptions. It has no exception that names a missing box, repeats a box or trims one that it may not.
+- Only a missing file is taken for a new plan, and opening writes nothing.
 - Only `s`, or `y` when quitting, writes the file, and what it writes is the plan that's being shown. A plan counts as saved only after a write that worked, or if the file had all of it when it was opened. It stays that way even if someone else then replaces the file. A failed save keeps the plan, and sets a warning.
 - `q` and `y` quit only if the plan is saved. Ctrl-C asks first if it isn't, unless the photograph has no size yet or the question is already up. What's typed in an open form isn't yet part of the plan.
 - No file's contents can crash the code that decodes them and finds the crops, except by running out of stack or memory.
 
-**Where the proofs stop.** They begin at a key that has been decoded and end at the plan that's handed to the view, or the bytes that are handed to `io.update`. They take Stet's own libraries, such as JSON's, at their word. They're about calls that return, and don't show that the search ends. That's why `stet prove` lists `Shape.outcome` and a few readers as assumed to return: the claims name calls that the code has already made.
+**Where the proofs stop.** The rules above are proved of the code that handles a key, applies a form, changes the plan, and encodes or decodes the file. These steps around it are only tested:
+- Passing each key and form from the screen to that code. So it isn't proved that Ctrl-C reaches the code that asks about unsaved work, or that Enter submits the form that's shown.
+- Reading a form's answers from the typed text, and that a form refuses no edit or size that the plan would accept.
+- That opening accepts every file that decodes, and that a file edited by hand opens as the plan that it decodes to.
+- Drawing the plan on the screen, and getting the saved text onto the disk.
+
+The proofs take Stet's own libraries, such as JSON's, at their word. They don't show that the search ends, only that its answer is right when it does. That's why `stet prove` lists `Shape.outcome` and a few other functions as assumed to return.
 
 ## What's only tested
 - Which of several equally large crops is chosen, with or without trimmed boxes, and which quiet spot. Both are compared with a model that tries every rectangle of a small photograph.
