@@ -26,3 +26,32 @@ These can hurt too, but NOTES.md already has them as accepted rules:
 - If the file is deleted after a save, `q` quits without asking, and the work is gone. So is unsaved work when the terminal closes.
 - With 600 boxes, Esc and then `s` 0.4 s later, during a search, were both ignored.
 - If the boxes leave a strip one pixel wide, a 1×1 crop is suggested, and no box is named.
+
+## 2027-01-08, second review, at 5ad792e
+**No bug found.** The first question below matters most, since it loses someone's work.
+
+### What I tried
+All of it in the built program, on a terminal, and where the review above didn't look.
+- Which of the equally large crops is chosen, and which quiet spot, on photographs of real sizes. 3,665 crops from 1,000 random plans with exceptions agreed with a model of my own.
+- Holding an arrow key down, with group portraits of 30 to 200 people and 3 or 12 shapes. The program fell behind by 0.4 s at most.
+- Two editors on one file. A save onto a folder or a pipe, or past a limit on file size. Permissions, and file names that are very long or not UTF-8.
+- Files with a byte-order mark, CRLF, UTF-16 or fractions. Names with line breaks, escape codes and joiners, from a file and from a paste.
+- Alt as other terminals send it, twice in a row, and with its bytes apart. One form straight after another that was refused, and the selection after Esc and undo.
+
+### For the owner to decide
+Each of these was seen.
+
+1. **Should the question on quitting say that someone else has changed the file?** A and B open one plan. B adds Bins and saves. A pins a crop and types `s` and `q`, as usual. The save is refused, but `q` wipes that warning and asks only "Save p.json before you quit?". `y` then replaces B's file, and Bins is gone.
+   - If `s` and `q` arrive together, the warning is never drawn at all.
+   - B's screen still says "Saved in", and B's `q` quits without asking, so neither of them learns of the loss.
+   - This is as NOTES.md says: one refusal, and the next save replaces the file. The other choice is to repeat the warning in the question.
+2. **Should a headline be a reason to cut a trimmed box that would fit whole?** On 6000×4000, keep Dean, 2000×3000 at 2000,500. A 16:9 shape with a headline of 40x25 gets 6000×3375 at 0,312, with all of Dean and no room for the headline. Let it trim Dean, and it gets 4992×2808 at 3,596, which has room but takes 96 rows off both his head and his feet. That's what NOTES.md's rules 2 and 7 ask for together, and there's no warning.
+3. **Should Esc on a new box bring back the selection?** With the boxes Tower, Sign and Bins, select Sign or a shape, and press `k` and Esc. Bins is now selected, so `d` deletes Bins. The screen shows the selection, and no rule says where it should be.
+4. **Should trouble that's off the screen be pointed out?** At 80×24:
+   - A fourth shape with no crop shows only as "Shapes 1–3 of 4", and the plan is saved and closed without a word about it.
+   - If a pin cuts 15 whole boxes and shows a 16th that's marked leave out, the warnings end in "…" before they reach it, and its row is below the part of the list that's in view.
+
+Smaller things, which I didn't count as bugs:
+- Alt-Esc closes a form if its two bytes arrive 5 to 40 ms apart, though rule 8 says that Alt never does. I had to split them by hand, and sent together they're ignored. Alt-D, Alt-Delete and Alt-Backspace are safe with the same gaps.
+- A pasted size with no-break or hair spaces is refused, though it looks just like `6000 × 4000`, and the message doesn't say what's wrong with it.
+- A save parts the file from its hard links, so the other name keeps the old plan.
