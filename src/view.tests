@@ -1,4 +1,5 @@
 // A Session runs the view with no terminal.
+import io
 import random
 import system { FakeDisk }
 import ./exceptions { Exceptions }
@@ -908,4 +909,110 @@ test "scaling to the same size isn't a step, and z still scales nothing" {
   expect editor.state.plan.shapes.size == 1
   editor.press("z2560x1707\r")
   expect editor.screen.contains("The box Tower doesn't fit inside the photograph.")
+}
+
+fn shape_of(name: Str, width: Int, height: Int) -> Shape {
+  Shape { name, ratio: Ratio { width, height } }
+}
+
+// At 80 columns Phone is out of view, and it can't hold both boxes.
+fn four_shapes() -> Plan {
+  Plan.new(
+    Dimensions { width: 6000, height: 4000 },
+    [tower, sign],
+    [
+      shape_of("Banner", 3, 1),
+      shape_of("Tile", 1, 1),
+      shape_of("Wide", 16, 9),
+      shape_of("Phone", 9, 16),
+    ],
+  )
+}
+
+// Saves the plan as p.json, and starts the program on it.
+fn window_on(current: Plan) -> Editor {
+  Fs.files["p.json"] = plan_json.encode(current).into_bytes()
+  another_window()
+}
+
+fn another_window() -> Editor {
+  (file, saved) = plan_file.open("p.json")
+  var editor = Editor { state: App.new(file, saved), session: ui.Session.new((80, 24)) }
+  editor.press("")
+  editor
+}
+
+fn plan_in_file() -> Plan? { plan_file.open("p.json").1 }
+
+// The line above the two lines of hints.
+fn Editor.status(self) -> Text { @screen.lines()[21].trim() }
+
+const ctrl_c = "\x03"
+const add_bins_and_save = "x\rBins\rs"
+const usual_question = "Save p.json before you quit?"
+const question_on_a_change = "Someone else has changed p.json. Save over it before you quit?"
+const refused_save = "Not saved: someone else has changed the file. Save again to replace it."
+
+test "after a refused save, the question on quitting says that someone else has changed the file" {
+  var a = window_on(four_shapes()), b = another_window()
+  b.press(add_bins_and_save)
+  a.press("p")
+  if each(true, false) {
+    a.press("sq")
+  } else {
+    a.press("s")
+    expect a.status() == refused_save
+    a.press("q")
+  }
+
+  expect a.status() == question_on_a_change
+  a.press("y")
+  expect a.session.has_quit() and plan_in_file() == a.state.plan
+
+  b.press("q")
+  expect b.status() == question_on_a_change and not b.session.has_quit()
+  b.press("n")
+  expect b.session.has_quit() and plan_in_file() == a.state.plan
+}
+
+test "a plan that was saved isn't once the file has changed, and asking uses up no refusal" {
+  var a = window_on(four_shapes()), b = another_window()
+  b.press(add_bins_and_save)
+  a.press("q")
+  expect a.status() == question_on_a_change
+  a.press(escape)
+  expect a.status() == "Not yet saved in p.json"
+  a.press(ctrl_c)
+  expect a.status() == question_on_a_change
+
+  a.press("y")
+  expect a.status() == refused_save and not a.session.has_quit()
+  expect plan_in_file() == b.state.plan and b.state.plan.boxes[2].name == "Bins"
+  a.press("qy")
+  expect a.session.has_quit() and plan_in_file() == four_shapes()
+}
+
+test "quitting asks if the file was deleted, and yes writes it again" {
+  var editor = window_on(four_shapes())
+  _ = Fs.files.swap_remove("p.json")
+  editor.press(each("q", ctrl_c))
+  expect editor.status() == usual_question and not editor.session.has_quit()
+  editor.press("y")
+  expect editor.session.has_quit() and plan_in_file() == four_shapes()
+}
+
+test "quitting doesn't ask if the file was replaced by one with the same contents" {
+  var editor = window_on(four_shapes())
+  contents = copy Fs.files["p.json"]
+  io.remove("p.json")
+  io.save("p.json", contents)
+  editor.press(each("q", ctrl_c))
+  expect editor.session.has_quit()
+}
+
+test "a plan with no size yet quits at once, whatever has become of its file" {
+  var editor = after_typing([])
+  Fs.files["campus.json"] = copy "theirs".bytes
+  editor.press(ctrl_c)
+  expect editor.session.has_quit() and Fs.files["campus.json"] == "theirs"
 }
