@@ -60,6 +60,11 @@ pub fn press(edit state: App, key: Key, mods: Mods) -> Bool {
     state.file.holds(before.shown()) or (before.mode, key) is (:quitting, :char('n'))
   }
 
+  // An earlier save isn't enough, since the file may have changed. This key has to see to it.
+  claim before ui.quit() {
+    before.file.was_seen_to_hold(before.shown()) or (before.mode, key) is (:quitting, :char('n'))
+  }
+
   if mods != :plain { return false }
   state.warning.clear()
   match state.mode {
@@ -75,12 +80,14 @@ pub fn interrupt(edit state: App) -> Bool {
   // The question is about the plan that was on the screen.
   claim state.plan == if result { old state.shown() } else { old state.plan }
 
-  // It's skipped only if the plan is saved, has no size yet, or has just been asked about.
-  claim result or state.file.holds(state.shown()) or match old state.mode {
-    :answering(form) => form.subject == :first_photo
-    :quitting => true
-    :browsing | :placing(_) => false
-  }
+  // It's skipped only if the file has the plan now, if there's no size yet, or if it's already up.
+  claim result
+    or (state.file.holds(state.shown()) and (old state.file).was_seen_to_hold(state.shown()))
+    or match old state.mode {
+      :answering(form) => form.subject == :first_photo
+      :quitting => true
+      :browsing | :placing(_) => false
+    }
 
   if state.mode == :quitting or not state.has_unsaved_work() { return false }
 

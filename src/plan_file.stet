@@ -63,6 +63,12 @@ pub fn PlanFile.name(self) -> Text { @path.display() }
 
 pub fn PlanFile.holds(self, current: Plan) -> Bool { @saved == current }
 
+// Whether the call that's claimed about has itself read the plan from this file, or saved it.
+pub spec fn PlanFile.was_seen_to_hold(self, current: Plan) -> Bool {
+  (any io.read(from, _) returned bytes { from == @path and is_record_of(bytes, current) })
+    or any PlanFile.save(_, written) returned _ { written == current }
+}
+
 // Replaces the file, whole or not at all. If someone else has changed it since it was last seen,
 // this fails, and the next call goes ahead.
 pub fn PlanFile.save(edit self, current: Plan) {

@@ -1016,3 +1016,77 @@ test "a plan with no size yet quits at once, whatever has become of its file" {
   editor.press(ctrl_c)
   expect editor.session.has_quit() and Fs.files["campus.json"] == "theirs"
 }
+
+// `known` is what the window opened or last saved, and `last_seen` also follows its refused saves.
+data Window { editor: Editor, known: List<u8>, last_seen: List<u8>? }
+
+fn Window.open() -> Window {
+  Fs.denied = []
+  if not Fs.files.has("p.json") or Fs.files["p.json"].starts_with("theirs") {
+    _ = window_on(four_shapes())
+  }
+
+  Window { editor: another_window(), known: Fs.files["p.json"], last_seen: Fs.files["p.json"] }
+}
+
+// Presses a key that saves, and returns whether the save should have worked.
+fn Window.save_by(edit self, key: Str) -> Bool {
+  before = copy Fs.files.get("p.json")
+  mine = plan_json.encode(@editor.state.plan).into_bytes()
+  @editor.press(key)
+  is_unseen = before is not none and before != @last_seen and before != mine
+  if Fs.denied.is_empty() and not is_unseen {
+    expect Fs.files["p.json"] == mine
+    (@known, @last_seen) = (mine, mine)
+    return true
+  }
+
+  expect Fs.files.get("p.json") == before and @editor.screen.contains("Not saved: ")
+  if Fs.denied.is_empty() { @last_seen = before }
+  false
+}
+
+fn Window.try_to_quit(edit self, key: Str, answer: Str) {
+  before = copy Fs.files.get("p.json")
+  readable: List<u8>? = if Fs.denied.is_empty() { before } else { none }
+  seemed_saved = @editor.screen.contains("Saved in")
+  @editor.press(key)
+  expect Fs.files.get("p.json") == before
+  expect @editor.session.has_quit() == (seemed_saved and readable == @known)
+  if @editor.session.has_quit() {
+    expect plan_in_file() == @editor.state.plan
+    return
+  }
+
+  is_changed = readable is not none and readable != @known
+  expect @editor.status() == if is_changed { question_on_a_change } else { usual_question }
+  if answer == "y" {
+    is_saved = @save_by("y")
+    expect @editor.session.has_quit() == is_saved
+  } else {
+    @editor.press(answer)
+    expect @editor.session.has_quit() == (answer == "n") and Fs.files.get("p.json") == before
+    expect not @editor.screen.contains("Saved in")
+  }
+}
+
+test "whatever three windows and others do to a file, no work is dropped or replaced unasked" (
+  seed: u64,
+) {
+  _ = window_on(four_shapes())
+  var rng = random.new(seed), windows = List.filled_by(3, _ => Window.open())
+  for step in 0..30 {
+    edit window = windows[rng.below(3)]
+    match rng.below(12) {
+      0 => _ = Fs.files.swap_remove("p.json")
+      1 => Fs.files["p.json"] = "theirs {step}".into_bytes()
+      2 => Fs.files["p.json"] = window.known
+      3 => Fs.denied = if rng.below(2) == 0 { ["p.json"] } else { [] }
+      4 | 5 => window.editor.press(["p", "{right}p", "u"][rng.below(3)])
+      6 | 7 => _ = window.save_by("s")
+      else => window.try_to_quit(["q", ctrl_c][rng.below(2)], ["y", "y", "n", escape][rng.below(4)])
+    }
+
+    if window.editor.session.has_quit() { window = Window.open() }
+  }
+}
