@@ -16,6 +16,7 @@
 10. An exception stays with its box and its shape, through saving and reopening too, until I change it or delete one of them.
 11. After scaling, every box still covers all of what it outlined.
 12. Scaling loses no box, shape, pin or exception, and one undo brings back exactly what I had.
+13. `q` and Ctrl-C never drop my plan without asking, unless the file holds it at that moment.
 
 ## Other rules
 - A new plan has three shapes: a 3:1 banner, a 1:1 tile and a 9:16 phone header, each with a headline. If the first question is dismissed, the photograph is 6000×4000.
@@ -29,6 +30,7 @@
 - A crop or a headline may touch a box's edge.
 - If several groups of boxes clash, groups are named until the boxes that are left allow a crop. A list that's too long for the screen is cut short there, but each of its boxes is marked in the list of boxes and named in the file.
 - A name that's too long for its row is cut short with an ellipsis, so that a box's numbers, a shape's "pinned" tag and an exception's star stay in view.
+- In the question on quitting, a name is cut short only as far as the terminal's width needs, and to no less than 4 columns. A control character in it is shown as �.
 - If a box with an exception is in the way, and the sentence that names those boxes doesn't fit, its names are cut short, to as little as 10 columns, before the list is.
 - In the list of boxes, a warning takes the place of the mark, so an exception's star follows the warning, as in `in the way*`.
 - With no shapes, the screen shows the boxes' own marks.
@@ -45,7 +47,8 @@
 - Nothing is written until the editor saves. `q` and Ctrl-C ask about unsaved work. Ctrl-C while that question is up drops it.
 - Ctrl-C accepts a box or a crop that's still being placed before it asks, as a step that can be undone. It drops what's typed in an open form, as Esc does, and doesn't ask about that.
 - Unsaved work doesn't outlive a closed terminal or a signal.
-- Quitting doesn't look at the file again. If someone replaces or deletes it after a save, the screen still says "Saved in", and `q` quits without asking.
+- If someone replaces or deletes the file, the screen still says "Saved in" until `q`, Ctrl-C or a save looks at it. From then on the plan isn't saved until the next save that works, even if the file is put back.
+- On quitting, anything but a regular file counts as unreadable. What one of my own failed saves left there isn't someone else's change, so it gets the usual question.
 - In a form, Alt with a key may edit the current field's text. Otherwise it does nothing. A key that follows Esc may be taken for Alt, but only within a tenth of a second, or if both are typed during a slow search.
 - A folder that isn't there is noticed only at the first save, which fails until the folder is made.
 - A file that isn't a valid plan is left alone, and the program exits with 1. Ctrl-C exits with 130.

@@ -56,7 +56,7 @@ If the site shrinks your upload, or the original comes after a proof, `c` **scal
 
 Alt with another key does nothing, except that in a form it may edit the current field's text, as Alt-B, Alt-F and Alt-D do at a command line. A terminal sends Alt as Esc and then the key, so a key that follows Esc within a twentieth of a second is taken for Alt. With hundreds of boxes a search can take longer than that, and if you type Esc and another key before it ends, those are taken for Alt too.
 
-Nothing is written until you save, so closing the terminal drops unsaved work. Quitting doesn't look at the file again: if someone replaces or deletes it after you save, `q` still quits without asking.
+Nothing is written until you save, so closing the terminal drops unsaved work. `q` and Ctrl-C look at the file again. If it's missing or unreadable, or has other contents than you opened or last saved, the plan no longer counts as saved, and they ask. For other contents the question is "Someone else has changed campus.json. Save over it before you quit?" Your `y` is a save like any other, and the first one after each such change is refused.
 
 The file is JSON, with the `photo`, its `boxes` and its `shapes`. Coordinates are pixels from the photograph's top left corner. A shape with no crop, or no spot for a headline, leaves that member out. This is the banner above:
 
@@ -106,8 +106,8 @@ A shape that has exceptions also has a member such as `"exceptions": [{"box": "S
 - The saved text has all of the plan: the photograph, the boxes and their marks, and each shape's name, proportions, headline size, exceptions, pin, crop, headline spot and boxes in the way.
 - That text decodes to the same plan, with the same suggested crops. Any other text that decodes, such as one edited by hand, keeps its boxes, its pins and its exceptions. It has no exception that names a missing box, repeats a box or trims one that it may not.
 - Only a missing file is taken for a new plan, and opening writes nothing.
-- Only `s`, or `y` when quitting, writes the file, and what it writes is the plan that's being shown. A plan counts as saved only after a write that worked, or if the file had all of it when it was opened. It stays that way even if someone else then replaces the file. A failed save keeps the plan, and sets a warning.
-- `q` and `y` quit only if the plan is saved. Ctrl-C asks first if it isn't, unless the photograph has no size yet or the question is already up. What's typed in an open form isn't yet part of the plan.
+- Only `s`, or `y` when quitting, writes the file, and what it writes is the plan that's being shown. A plan counts as saved only after a write that worked, or if the file had all of it when it was opened. It stops counting once `q` or Ctrl-C fails to read those same contents there. A failed save keeps the plan, and sets a warning.
+- `q` and `y` quit only if that very key has read the plan from the file, or saved it there. Ctrl-C asks first unless it has just read the plan there, the photograph has no size yet or the question is already up. Which question is asked is only tested. What's typed in an open form isn't yet part of the plan.
 - No file's contents can crash the code that decodes them and finds the crops, except by running out of stack or memory.
 
 **Where the proofs stop.** The rules above are proved of the code that handles a key, applies a form, changes the plan, and encodes or decodes the file. These steps around it are only tested:
@@ -126,7 +126,7 @@ The proofs take Stet's own libraries, such as JSON's, at their word. They don't 
 - That each key does its job, the order that `o` goes in, how far an arrow moves things, which plan redo has waiting, and that main passes the opened plan to the interface.
 - Alt. The whole program is sent what terminals send for Alt with some 200 keys, in forms, in placements, at the question on quitting and with a box or a shape selected.
 - The order in which exceptions are saved, that a shape with none leaves the member out, and the message for a file that's refused.
-- The disk: a full one, a power cut, a save that fails at any step, a file that someone else has changed, and editors who save at once.
+- The disk: a full one, a power cut, a save that fails at any step, a file that someone else has changed, and editors who save at once. Three windows also edit, save and quit at random, while their file is deleted, replaced, put back and made unreadable.
 - That the interface doesn't crash, and that nothing hangs. Its ranges and indexes are checked as it runs.
 - Speed. Each edit, and each arrow key in a placement, repeats the search. That took about 0.01 s for 60 boxes and up to 0.6 s for 300. It grows quickly from there, to 3 s for 600 small boxes and 20 s for 1,000.
 

@@ -12,7 +12,7 @@ import ./shapes { Outcome, Shape }
 // What stands in for the photograph until the editor gives its size.
 const usual_photo = Dimensions { width: 6000, height: 4000 }
 
-pub type Mode = browsing | placing(Placing) | answering(Form) | quitting
+pub type Mode = browsing | placing(Placing) | answering(Form) | quitting(is_file_changed: Bool)
 
 // The arrow keys are moving or resizing the selected item. `draft` is the plan as it will be if the
 // editor accepts that.
@@ -75,7 +75,10 @@ pub fn App.new(take file: PlanFile, take saved: Plan?) -> App {
 
 pub fn App.is_saved(self) -> Bool { @file.holds(@plan) }
 
-// Whether quitting now would lose something that the editor has entered.
+// Reads the file again, and returns whether someone else has changed it.
+pub fn App.look_at_file(edit self) -> Bool { @file.look_again() }
+
+// Whether quitting would lose something that the editor has entered, if the file is as it was seen.
 pub fn App.has_unsaved_work(self) -> Bool {
   if @mode is :answering(form) and form.subject == :first_photo { return false }
   not @file.holds(@shown())
@@ -170,9 +173,9 @@ pub fn App.browse(edit self) {
 
 pub fn App.show_form(edit self, take form: Form) { @mode = :answering(form) }
 
-pub fn App.ask_to_quit(edit self) {
+pub fn App.ask_to_quit(edit self, is_file_changed: Bool) {
   @browse()
-  @mode = :quitting
+  @mode = :quitting(is_file_changed)
 }
 
 pub fn App.draw_box(edit self, mark: Mark) {

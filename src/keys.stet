@@ -49,20 +49,20 @@ pub fn press(edit state: App, key: Key, mods: Mods) -> Bool {
   }
 
   // Nothing is written until the editor asks, and then it's the plan that's on the screen.
-  claim never uses files except [PlanFile.save]
+  claim never uses files except [files.read, PlanFile.save]
   claim before PlanFile.save(_, saved) {
-    (before.mode, key) is (:browsing, :char('s')) | (:quitting, :char('y'))
+    (before.mode, key) is (:browsing, :char('s')) | (:quitting(_), :char('y'))
       and saved == before.shown()
   }
 
   // A key ends the program only if the work is saved, or the editor has just declined to save it.
   claim if ui.quit called {
-    state.file.holds(before.shown()) or (before.mode, key) is (:quitting, :char('n'))
+    state.file.holds(before.shown()) or (before.mode, key) is (:quitting(_), :char('n'))
   }
 
   // An earlier save isn't enough, since the file may have changed. This key has to see to it.
   claim before ui.quit() {
-    before.file.was_seen_to_hold(before.shown()) or (before.mode, key) is (:quitting, :char('n'))
+    before.file.was_seen_to_hold(before.shown()) or (before.mode, key) is (:quitting(_), :char('n'))
   }
 
   if mods != :plain { return false }
@@ -70,7 +70,7 @@ pub fn press(edit state: App, key: Key, mods: Mods) -> Bool {
   match state.mode {
     :browsing => press_while_browsing(edit state, key)
     :placing(_) => press_while_placing(edit state, key)
-    :quitting => press_while_quitting(edit state, key)
+    :quitting(_) => press_while_quitting(edit state, key)
     :answering(_) => false
   }
 }
@@ -85,15 +85,21 @@ pub fn interrupt(edit state: App) -> Bool {
     or (state.file.holds(state.shown()) and (old state.file).was_seen_to_hold(state.shown()))
     or match old state.mode {
       :answering(form) => form.subject == :first_photo
-      :quitting => true
+      :quitting(_) => true
       :browsing | :placing(_) => false
     }
 
-  if state.mode == :quitting or not state.has_unsaved_work() { return false }
+  state.mode is not :quitting(_) and ask_if_unsaved(edit state)
+}
+
+// Looks at the file, and asks about any work that quitting would lose. Returns whether it asked.
+fn ask_if_unsaved(edit state: App) -> Bool {
+  is_file_changed = state.look_at_file()
+  if not state.has_unsaved_work() { return false }
 
   // A placement counts as unsaved work, so it has to be there for the answer to save.
   if state.mode is :placing(_) { state.finish_placing() }
-  state.ask_to_quit()
+  state.ask_to_quit(is_file_changed)
   true
 }
 
@@ -120,7 +126,7 @@ fn press_while_browsing(edit state: App, key: Key) -> Bool {
     :char('u') => state.undo()
     :char('r') => state.redo()
     :char('s') => state.save()
-    :char('q') => if state.has_unsaved_work() { state.ask_to_quit() } else { ui.quit() }
+    :char('q') => if not ask_if_unsaved(edit state) { ui.quit() }
     else => return false
   }
 
@@ -164,7 +170,7 @@ fn hint(key: Str, action: Str) -> Hint { Hint { key, action } }
 // Two lines of hints for the keys that work now.
 pub fn hints(state: App) -> [List<Hint>; 2] {
   if state.mode is :answering(_) { return [[], []] }
-  if state.mode == :quitting {
+  if state.mode is :quitting(_) {
     return [
       [hint("y", "save and quit"), hint("n", "quit without saving"), hint("Esc", "carry on")],
       [],

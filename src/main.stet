@@ -24,7 +24,7 @@ claim never uses App.redo except [keys.press]
 claim never uses App.finish_placing except [keys.press, keys.interrupt]
 
 // Nor can anything but a key write to the file, or quit.
-claim never uses files except [plan_file.open, keys.press]
+claim never uses files except [plan_file.open, plan_file.PlanFile.look_again, keys.press]
 claim never uses ui.quit except [keys.press]
 
 // Finds the best crop of a photograph for each shape, and saves the coordinates in FILE as JSON.

@@ -6,9 +6,11 @@ import ./plan_json { is_record_of }
 
 pub type PlanFile {
   path: Path,
-  // What the file held when it was last seen, or none if it was missing.
+  // What the file held when it was opened or last saved, or none if it was missing.
   contents: List<u8>? = none,
-  // What the saves that have failed since then tried to write. Any of them may have got there.
+  // What it held when a save was last refused, if one has been since then.
+  refused: List<u8>? = none,
+  // What failed saves have tried to write since the later of those. Any of them may have got there.
   attempts: List<List<u8>> = [],
   // The plan whose coordinates it holds.
   saved: Plan? = none,
@@ -69,8 +71,39 @@ pub spec fn PlanFile.was_seen_to_hold(self, current: Plan) -> Bool {
     or any PlanFile.save(_, written) returned _ { written == current }
 }
 
-// Replaces the file, whole or not at all. If someone else has changed it since it was last seen,
-// this fails, and the next call goes ahead.
+// Reads the file again, and returns whether someone else has changed it. Unless it's just as it was
+// opened or last saved, no plan counts as saved any more.
+pub fn PlanFile.look_again(edit self) -> Bool {
+  claim never uses files except [files.read]
+
+  // Looking doesn't use up a save's refusal.
+  claim identical(self, PlanFile { ..old self, saved: @saved })
+
+  claim @saved
+    == if any io.read(from, _) returned bytes { from == @path and bytes == @contents } {
+      old @saved
+    } else {
+      none
+    }
+
+  claim result == any io.read(from, _) returned bytes {
+    from == @path and bytes != @contents and not @attempts.has(bytes)
+  }
+
+  found = read_if_regular(@path)
+  if found != @contents { @saved = none }
+  found is some(bytes) and found != @contents and not @attempts.has(bytes)
+}
+
+// Returns none if it can't be read. A pipe isn't tried, since that could wait forever.
+fn read_if_regular(path: Path) -> List<u8>? {
+  stat = io.stat(path) catch _ { return none }
+  if stat?.kind != :file { return none }
+  io.read(path) catch _ { return none }
+}
+
+// Replaces the file, whole or not at all. If someone else has changed it since it was opened or
+// saved, this fails once for each change, and the next call goes ahead.
 pub fn PlanFile.save(edit self, current: Plan) {
   // All that's ever written is the whole of this plan.
   claim before PlanFile.replace_with(_, written) { is_record_of(written, current) }
@@ -83,7 +116,7 @@ pub fn PlanFile.save(edit self, current: Plan) {
   written = plan_json.encode(current).into_bytes()
   @saved = none
   @replace_with(written)
-  (@contents, @attempts, @saved) = (written, [], current)
+  (@contents, @refused, @attempts, @saved) = (written, none, [], current)
 }
 
 fn PlanFile.replace_with(edit self, written: [u8]) {
@@ -99,7 +132,7 @@ fn PlanFile.replace_with(edit self, written: [u8]) {
 
     found = on_disk.map(bytes => copy bytes)
     if found is some(bytes)
-        and found != @contents
+        and found != (@refused else @contents)
         and bytes != written
         and not @attempts.has(bytes) {
       fail SaveFailure.changed_elsewhere
@@ -109,7 +142,7 @@ fn PlanFile.replace_with(edit self, written: [u8]) {
   }) catch e {
     match e {
       SaveFailure(failure) => {
-        (@contents, @attempts) = (found, [])
+        (@refused, @attempts) = (found, [])
         fail failure
       }
       io.Error(error) => {

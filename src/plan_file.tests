@@ -60,6 +60,7 @@ test "a failed save that reached the file isn't taken for someone else's" {
   expect on_disk() == square_plan(200)
 
   Fs.syncs_before_failure = none
+  expect not file.look_again() and not file.holds(square_plan(100))
   file.save(square_plan(300))
   expect on_disk() == square_plan(300)
 }

@@ -1,9 +1,11 @@
-// Says in words what became of a shape.
+// Says in words what became of a shape, and what else the editor has to know.
+import printf
 import extra/tui { Run }
 import ./boxes { MarkedBox }
 import ./plan { Plan }
 import ./shapes { Framing, Outcome, Shape }
 
+pub const min_name_columns = 4
 const min_listed_name_columns = 10
 
 // The text will be wrapped into `columns` and `rows`.
@@ -22,6 +24,26 @@ pub fn on_shape(current: Plan, at: Size, columns: Size, rows: Size) -> Text {
 // What follows a box's name.
 pub fn on_box(box: MarkedBox, is_exception: Bool) -> Text {
   "({box.mark.title}{star(is_exception)}) is {box.area}."
+}
+
+pub fn on_quitting(file: Str, is_file_changed: Bool, columns: Size) -> Text {
+  within(columns, room => if is_file_changed {
+    "Someone else has changed {shortened(file, room)}. Save over it before you quit?"
+  } else {
+    "Save {shortened(file, room)} before you quit?"
+  })
+}
+
+// Makes a line with as much room for each name in it as lets the other words fit.
+fn within(columns: Size, line_with: fn(Size) -> Text) -> Text {
+  var room = columns
+  while room > min_name_columns and tui.display_width(line_with(room)) > columns { room -= 1 }
+  line_with(room)
+}
+
+// A name from outside may have a line break or a tab, which would push the other words away.
+fn shortened(name: Str, columns: Size) -> Text {
+  tui.truncate(printf.replace_control_chars(name), columns)
 }
 
 // What follows a mark that's an exception, and the name of a shape that has any.

@@ -7,11 +7,10 @@ import ./drawing
 import ./forms { Form }
 import ./keys
 import ./plan { Plan }
-import ./report
+import ./report { min_name_columns }
 import ./shapes { Outcome }
 
 const min_tile_columns = 26
-const min_name_columns = 4
 const max_saving_columns = 32
 
 const first_box_advice = """
@@ -64,8 +63,8 @@ pub fn show(edit state: App) {
 
 fn status_line(state: App, selected: MarkedBox?, columns: Size) {
   alert = Style { ..ui.theme().error, bold: true }
-  if state.mode == :quitting {
-    return ui.text("Save {state.file.name()} before you quit?", style: alert)
+  if state.mode is :quitting(is_file_changed) {
+    return ui.text(report.on_quitting(state.file.name(), is_file_changed, columns), style: alert)
   }
 
   if not state.warning.is_empty() { return ui.text(state.warning, style: alert) }

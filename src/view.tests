@@ -502,7 +502,7 @@ fn any_apt_keys(edit rng: random.Rng, mode: app.Mode) -> Text {
       form.fields.map(field => clear_field + any_answer(edit rng, field)).join("\t") + "\r",
     ]
     :answering(_) => [escape]
-    :quitting => ["y", escape]
+    :quitting(_) => ["y", escape]
   }
 
   choices[rng.below(choices.size)]
@@ -528,7 +528,7 @@ fn Editor.checked_screen(self, last_typed: Str = "") -> Document {
   box_at: Int? = if @state.focus == :boxes { @state.box_at } else { none }
   refusal = if last_typed == "m" and box_at is some(at) { shown.refusal_to_mark(at) } else { none }
   shown.expect_on(@screen, @state.shape_at, box_at, refusal)
-  if @state.mode != :quitting and refusal is none {
+  if @state.mode is not :quitting(_) and refusal is none {
     expect @screen.contains("Saved in") == (on_disk() == shown)
   }
 
@@ -995,7 +995,7 @@ test "a plan that was saved isn't once the file has changed, and asking uses up 
 test "quitting asks if the file was deleted, and yes writes it again" {
   var editor = window_on(four_shapes())
   _ = Fs.files.swap_remove("p.json")
-  editor.press(each("q", ctrl_c))
+  editor.press(each("q", ctrl_c, "z{ctrl_c}", "{down}\r{ctrl_c}"))
   expect editor.status() == usual_question and not editor.session.has_quit()
   editor.press("y")
   expect editor.session.has_quit() and plan_in_file() == four_shapes()
@@ -1015,6 +1015,43 @@ test "a plan with no size yet quits at once, whatever has become of its file" {
   Fs.files["campus.json"] = copy "theirs".bytes
   editor.press(ctrl_c)
   expect editor.session.has_quit() and Fs.files["campus.json"] == "theirs"
+}
+
+// A name of up to some hundreds of columns, which may have spaces, wide letters or line breaks.
+fn any_long_name(edit rng: random.Rng, start: Str) -> Text {
+  start
+    + ["s", " s", "校", "\ts", "\ns"][rng.below(5)].repeat(rng.below([10, 40, 80][rng.below(3)]))
+}
+
+// Whether a name on the screen is whole, or else the start of it on a line that's full.
+fn is_fitted(shown: Str, name: Str, line: Str) -> Bool {
+  printable = name.replace("\t", "\u{fffd}").replace("\n", "\u{fffd}")
+  start = shown.strip_suffix("…") else return shown == printable
+  start.size >= 4 and printable.starts_with(start) and tui.display_width(line) >= 77
+}
+
+fn between(line: Str, before: Str, after: Str) -> Str? {
+  (try line.strip_prefix(before)).strip_suffix(after)
+}
+
+test "no file's name pushes the rest of the question on quitting off its line" (seed: u64) {
+  var rng = random.new(seed)
+  path: Path = "./{any_long_name(edit rng, "plan")}"
+  var editor = Editor {
+    state: App.new(PlanFile.new(path), four_shapes()),
+    session: ui.Session.new((80, 24)),
+  }
+
+  editor.press("q")
+  usual = between(editor.status(), "Save ", " before you quit?") else panic("{editor.screen}")
+  expect is_fitted(usual, path.display(), editor.status())
+
+  Fs.files[path.display().trim_prefix("./")] = copy "theirs".bytes
+  editor.press(escape)
+  editor.press("q")
+  changed = between(editor.status(), "Someone else has changed ", ". Save over it before you quit?")
+    else panic("{editor.screen}")
+  expect is_fitted(changed, path.display(), editor.status())
 }
 
 // `known` is what the window opened or last saved, and `last_seen` also follows its refused saves.
