@@ -1127,3 +1127,43 @@ test "whatever three windows and others do to a file, no work is dropped or repl
     if window.editor.session.has_quit() { window = Window.open() }
   }
 }
+
+// A proof of the campus photograph, whose height was rounded up.
+fn proof_with_tower() -> Plan {
+  Plan.new(
+    Dimensions { width: 1024, height: 683 },
+    [MarkedBox { ..tower, area: rect(631, 119, 189, 291) }],
+    [shape_of("Tile", 1, 1)],
+  )
+}
+
+test "c takes a proof to its original" {
+  var editor = window_on(proof_with_tower())
+  editor.press("c6000x4000\r")
+  expect editor.areas() == [rect(3697, 696, 1108, 1706)]
+  expect editor.crops() == [rect(2000, 0, 4000, 4000)]
+  expect after_typing(["683x1024\r", "c4000x6000\r"]).screen.contains(" 4000×6000 ")
+}
+
+test "c takes a proof to just the sizes that it could have been made from" {
+  (width, height, is_accepted) = each(
+    (6000, 3997, true),
+    (6000, 4002, true),
+    (6000, 4007, true),
+    (6000, 3996, false),
+    (6000, 4008, false),
+    (4000, 6000, false),
+  )
+  var editor = window_on(proof_with_tower())
+  editor.press("c{width}x{height}\r")
+  expect (editor.state.plan.photo == Dimensions { width, height }) == is_accepted
+  expect editor.screen.contains("That isn't the same picture") == not is_accepted
+}
+
+test "c goes to a rounded copy and straight back" {
+  var editor = window_on(four_shapes())
+  for (width, height) in [(2560, 1706), (6000, 4000)] {
+    editor.press("c{width}x{height}\r")
+    expect editor.state.plan.photo == Dimensions { width, height }
+  }
+}
