@@ -437,6 +437,11 @@ pub proof fn scaling_uncovers_nothing(
   claim after.boxes[at].area.has_pixel(copy_x, copy_y)
 }
 
+// The fourteenth rule in NOTES.md: a plan that was scaled can be scaled straight back.
+pub proof fn scaling_can_be_reversed(before: Plan, scaled: Dimensions) {
+  claim if before.scaled_to(scaled) returns after { after.scaled_to(before.photo) returns _ }
+}
+
 // Whether one of `count` columns or rows overlaps one of `other_count` that span the same picture.
 spec fn shows_part_of(at: Int, count: Int, other_at: Int, other_count: Int) -> Bool {
   at * other_count < (other_at + 1) * count and other_at * count < (at + 1) * other_count
