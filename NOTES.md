@@ -1,7 +1,7 @@
 # Notes
 
 ## Open questions
-- Should `c` refuse a copy that's too small for any crop of a pinned shape, such as 15×10 with a 9:16 pin? The ticket accepts every size that's the same picture, but that pin could only be lost (rule 12) or be no true crop (rule 1). So for now it's refused, and the shape is named. Once it's unpinned, the size is accepted.
+None.
 
 ## Rules that must always hold
 1. Every crop, suggested or pinned, lies inside the photograph, in whole pixels and at exactly the proportions that I asked for.
@@ -17,6 +17,7 @@
 11. After scaling, every box still covers all of what it outlined.
 12. Scaling loses no box, shape, pin or exception, and one undo brings back exactly what I had.
 13. `q` and Ctrl-C never drop my plan without asking, unless the file holds it at that moment.
+14. If I can scale a plan to a size, I can scale it straight back.
 
 ## Other rules
 - A new plan has three shapes: a 3:1 banner, a 1:1 tile and a 9:16 phone header, each with a headline. If the first question is dismissed, the photograph is 6000×4000.
@@ -40,7 +41,8 @@
 - Boxes have names that differ, and so do shapes. A box that isn't given one is called Box 1, Box 2 and so on.
 - A side of the photograph is from 1 to 1,000,000,000 pixels.
 - A new size from `z` doesn't scale anything, and is refused if a box or a pinned crop wouldn't fit. A pinned shape has to be unpinned before its proportions change.
-- `c` takes a size whose height is the one that its width implies, rounded down or up, or whose width is the one that its height implies. It's compared with the size that the photograph has now. That size itself changes nothing, and isn't a step to undo.
+- `c` takes a size if either it or the photograph's could have been made from the other: its height is the one that its width implies, rounded down or up, or its width is the one that its height implies. So a photograph of only a few pixels is the same picture as sizes of quite other proportions. It's compared with the size that the photograph has now. That size itself changes nothing, and isn't a step to undo.
+- `c` refuses a copy that's too small for any crop of a pinned shape, such as 15×10 with a 9:16 pin, and names the shape. Once it's unpinned, the size is accepted.
 - A box is scaled across by the change in width, and down by the change in height. Its left and top edges are rounded down, and its right and bottom edges up. So boxes that touched may come to overlap, and scaling back doesn't restore them as undo does.
 - A scaled pin has the size, of those that have its exact proportions and fit in the copy, whose longer side is nearest to that side's scaled length. A square goes by its width. Its middle is then as near to its scaled middle as the copy's edges allow. A tie goes to the larger size, and to the right or down.
 - A scaled pin takes no account of the boxes, so it may come to break one that was close to its edge. It then gets the usual warning.

@@ -37,7 +37,7 @@ A shape may make an **exception** for a box: whole, trim, leave out or keep. For
 
 The picture and the list of boxes have the marks of the selected shape, and each preview has its own shape's. An exception has a star, as in `whole*` or `in the way*`, and so does the name of a shape that has any. A trimmed box is drawn with dashes, or as `▚`.
 
-If the site shrinks your upload, or the original comes after a proof, `c` **scales** the plan to that copy's size. It has to be the same picture: its height is the one that its width implies, rounded down or up, or the other way round. Each box's edges are rounded outward, so it still covers what it outlined. A pin stays pinned, and frames the same part as nearly as its exact proportions allow. The suggested crops are worked out again. A copy that's too small for any crop of a pinned shape is refused until you unpin it.
+If the site shrinks your upload, or the original comes after a proof, `c` **scales** the plan to that copy's size. It has to be the same picture: scale either size to the other's width or height, round down or up, and you get the other. So 6000×4000 goes to 1024×683, and back. Each box's edges are rounded outward, so it still covers what it outlined. A pin stays pinned, and frames the same part as nearly as its exact proportions allow. The suggested crops are worked out again. A copy that's too small for any crop of a pinned shape is refused until you unpin it.
 
 | Key | What it does |
 |-|-|
@@ -96,7 +96,8 @@ A shape that has exceptions also has a member such as `"exceptions": [{"box": "S
 - Undo brings back the plan from before the last change. The first size isn't a step of its own, and nor is a new box's name.
 
 **Scaling.**
-- The plan accepts a size if one of its sides is what the other implies, rounded down or up, and it has room for a crop of each pinned shape. It refuses every other size. That goes by the size that the plan has now, so the true original of a rounded proof may be refused: 6000×4000 scales to 1024×683, but 1024×683 doesn't scale to 6000×4000.
+- The plan accepts a size if it's the same picture as the size that the plan has now, by the rule above, and has room for a crop of each pinned shape. It refuses every other size.
+- A plan that was scaled never refuses the size that it came from. Its boxes may be larger once it's back.
 - A refusal leaves the plan as it was. So does scaling to the size that it already has, which isn't a step to undo.
 - Each box's left and top edges are scaled and rounded down, and its right and bottom edges up. It has every pixel of the copy that shows any part of what it outlined.
 - A pin stays pinned. Its longer side is as near to its scaled length as exact proportions and the copy's size allow, and its middle is then as near as it can be to its scaled middle. That takes no account of the boxes, so it may come to cut one.
@@ -120,7 +121,7 @@ The proofs take Stet's own libraries, such as JSON's, at their word. They don't 
 
 ## What's only tested
 - Which of several equally large crops is chosen, with or without trimmed boxes, and which quiet spot. Both are compared with a model that tries every rectangle of a small photograph.
-- Which way a tie goes when a pin is scaled, against the same model, and that each of its edges ends up within its shape's smallest crop, plus a pixel, of where it should be. Also that scaling keeps the selection, and that a refusal leaves the form open and says why.
+- Which way a tie goes when a pin is scaled, against the same model, and that each of its edges ends up within its shape's smallest crop, plus a pixel, of where it should be. From a rounded proof to its original, that's counted in the proof's pixels. Also that scaling keeps the selection, and that a refusal leaves the form open and says why.
 - The screen's numbers, names, marks, stars and warnings. As random keys edit, save, quit and reopen a plan, each screen is compared with what a model makes of the file's text. Names and numbers of every length are tried at 80 columns.
 - The picture and the previews, pixel by pixel for small photographs. Rounding to cells has one example.
 - That each key does its job, the order that `o` goes in, how far an arrow moves things, which plan redo has waiting, and that main passes the opened plan to the interface.

@@ -158,8 +158,12 @@ pub fn nearest_crop(pin: Rect, ratio: Ratio, photo: Dimensions, scaled: Dimensio
   })
 }
 
-// Whether the height is the one that the width implies, rounded down or up, or the other way round.
 pub fn is_copy(photo: Dimensions, scaled: Dimensions) -> Bool {
+  is_rounded_copy(photo, scaled) or is_rounded_copy(scaled, photo)
+}
+
+// Whether the height is the one that the width implies, rounded down or up, or the other way round.
+fn is_rounded_copy(photo: Dimensions, scaled: Dimensions) -> Bool {
   height = F64(scaled.width * photo.height) / F64(photo.width)
   width = F64(scaled.height * photo.width) / F64(photo.height)
   [height.floor(), height.ceil()].has(F64(scaled.height))

@@ -439,7 +439,7 @@ pub proof fn scaling_uncovers_nothing(
 
 // The fourteenth rule in NOTES.md: a plan that was scaled can be scaled straight back.
 pub proof fn scaling_can_be_reversed(before: Plan, scaled: Dimensions) {
-  claim if before.scaled_to(scaled) returns after { after.scaled_to(before.photo) returns _ }
+  claim if before.scaled_to(scaled) returns after { not (after.scaled_to(before.photo) fails _) }
 }
 
 // Whether one of `count` columns or rows overlaps one of `other_count` that span the same picture.

@@ -1,13 +1,18 @@
 // Carries rectangles from a photograph over to a larger or smaller copy of it.
 import ./geometry { Dimensions, Length, Offset, Ratio, Rect }
 
-// Whether either side of `scaled` is the one that its other side implies, rounded down or up.
+// Whether either size could have been made from the other.
 pub fn is_same_picture(photo: Dimensions, scaled: Dimensions) -> Bool {
-  claim result
-    == (is_rounded(scaled.height, scaled.width * photo.height, photo.width)
-      or is_rounded(scaled.width, scaled.height * photo.width, photo.height))
+  claim result == (is_made_from(scaled, photo) or is_made_from(photo, scaled))
 
-  (scaled.height * photo.width - scaled.width * photo.height).abs() < max(photo.width, photo.height)
+  longest_side = max(max(photo.width, photo.height), max(scaled.width, scaled.height))
+  (scaled.height * photo.width - scaled.width * photo.height).abs() < longest_side
+}
+
+// Whether either side of `made` is the one that its other side implies, rounded down or up.
+spec fn is_made_from(made: Dimensions, source: Dimensions) -> Bool {
+  is_rounded(made.height, made.width * source.height, source.width)
+    or is_rounded(made.width, made.height * source.width, source.height)
 }
 
 spec fn is_rounded(side: Int, numerator: Int, denominator: Length) -> Bool {
@@ -73,7 +78,7 @@ pub fn scaled_crop(crop: Rect, ratio: Ratio, photo: Dimensions, scaled: Dimensio
   }
 
   // The changes in width and in height may differ a little. Going by the longer side keeps the
-  // effect of that on the other one under a pixel.
+  // effect of that on the other one under a pixel of the smaller picture.
   units = if crop.width >= crop.height {
     nearest_units(crop.width, unit.width, most_units, photo.width, scaled.width)
   } else {

@@ -18,6 +18,9 @@ test is_same_picture {
   campus, size(2560, 1708)                  => false
   campus, size(2559, 1707)                  => false
   campus, size(4000, 6000)                  => false
+  size(2560, 1706), campus                  => true
+  size(2560, 1708), campus                  => false
+  size(1, 1), size(max_length, 1)           => true
   size(4000, 6000), size(1706, 2560)        => true
   largest, size(max_length, max_length - 1) => false
   size(max_length, 1), size(1, max_length)  => false
@@ -61,6 +64,12 @@ test scaled_crop {
   largest.bounds(), ratio_of(1, 1), largest, size(1, 1)                  => rect(0, 0, 1, 1)
 }
 
+test "a pin as tall as a rounded proof is as wide as its original's height allows" {
+  (proof_size, original) = (size(720_707, 60), size(671_288_552, 55_012))
+  expect scaled_crop(rect(176_375, 0, 480, 60), ratio_of(8, 1), proof_size, original)
+    == rect(164_284_567, 0, 440_096, 55_012)
+}
+
 test "a scaled crop is the nearest of all the crops of the copy" (seed: u64) {
   var rng = random.new(seed)
   (photo, scaled) = (model.any_photo(edit rng), model.any_photo(edit rng))
@@ -82,6 +91,11 @@ test "no edge of a scaled crop strays by more than its proportions force it to" 
   scaled = size(width, height)
   if not is_same_picture(photo, scaled) { return }
 
+  expect_edges_stay(edit rng, photo, scaled)
+  expect_edges_stay(edit rng, scaled, photo)
+}
+
+fn expect_edges_stay(edit rng: random.Rng, photo: Dimensions, scaled: Dimensions) {
   ratio = ratio_of(any_length(edit rng, 2000), any_length(edit rng, 2000))
   fitted = ratio.largest_within(1 + rng.below(photo.width), photo.height) else return
   crop = Rect {
@@ -98,11 +112,16 @@ test "no edge of a scaled crop strays by more than its proportions force it to" 
     return
   }
 
+  // The error is counted in the pixels of whichever size was rounded.
+  longer_side = max(photo.width, photo.height)
+  is_copy_rounded = (scaled.height * photo.width - scaled.width * photo.height).abs() < longer_side
+  pixel = if is_copy_rounded { 1 } else { max(scaled.width, scaled.height).ceil_div(longer_side) }
   for (was, now) in [(crop.x, after.x), (crop.right(), after.right())] {
-    expect (now * photo.width - was * width).abs() <= (unit.width + 1) * photo.width
+    expect (now * photo.width - was * scaled.width).abs() <= (unit.width + 1) * pixel * photo.width
   }
 
   for (was, now) in [(crop.y, after.y), (crop.bottom(), after.bottom())] {
-    expect (now * photo.height - was * height).abs() <= (unit.height + 1) * photo.height
+    expect (now * photo.height - was * scaled.height).abs()
+      <= (unit.height + 1) * pixel * photo.height
   }
 }

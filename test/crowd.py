@@ -140,6 +140,7 @@ for title, plan, expects_crops in [
 for photo, (width, height) in [
     ((6000, 4000), (2560, 1707)),
     ((6000, 4000), (10**9, 666_666_667)),
+    ((1024, 683), (10**9, 666_666_667)),
     ((10**9, 10**9), (10**9 - 1, 10**9 - 1)),
 ]:
     started = time.monotonic()
