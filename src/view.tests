@@ -4,6 +4,7 @@ import random
 import system { FakeDisk }
 import ./exceptions { Exceptions }
 import ./geometry { Dimensions, Ratio, Rect, max_length }
+import ./headline
 import ./model { rect }
 import ./plan_file { PlanFile }
 import ./plan_json
@@ -1166,4 +1167,47 @@ test "c goes to a rounded copy and straight back" {
     editor.press("c{width}x{height}\r")
     expect editor.state.plan.photo == Dimensions { width, height }
   }
+}
+
+// The title of the shapes' panel.
+fn Editor.heading(self) -> Text {
+  line = @screen.lines().first_where(each => each.starts_with("╭ Shapes")) else panic("it has none")
+  line.trim_prefix("╭ ").trim_suffix("╮").replace("─", "").trim()
+}
+
+test "the heading names a shape that's out of view and has no crop, or a pin that breaks a box" {
+  var editor = window_on(four_shapes())
+  expect editor.heading() == "Shapes 1–3 of 4, trouble in Phone"
+  editor.press("aStory\t1:2\r")
+  expect editor.heading() == "Shapes 3–5 of 5"
+  editor.press(left.repeat(4))
+  expect editor.heading() == "Shapes 1–3 of 5, trouble in Phone and 1 more"
+  editor.press("{down}{down}d")
+  expect editor.heading() == "Shapes 1–3 of 5"
+
+  editor.press("{right.repeat(4)}\r{left.repeat(40)}\r")
+  expect editor.screen.contains("Pinned crop 2000×4000 at 0,0. No headline. Tower is lost.")
+  editor.press(left.repeat(4))
+  expect editor.heading() == "Shapes 1–3 of 5, trouble in Story"
+
+  // Saving and quitting ask nothing about it.
+  editor.press("sq")
+  expect editor.session.has_quit()
+}
+
+test "a pin that its shape's exception allows isn't trouble, and nor is no room for a headline" {
+  phone = Shape {
+    ..shape_of("Phone", 9, 16),
+    headline: headline.Share { width: 100, height: 100 },
+    pin: each(none, rect(3125, 0, 2250, 4000)),
+    exceptions: Exceptions.of([none, :whole]),
+  }
+
+  expect window_on(four_shapes().with_shape(3, phone)).heading() == "Shapes 1–3 of 4"
+}
+
+test "a form, which covers the heading, doesn't hide the trouble" {
+  var editor = window_on(four_shapes())
+  editor.press(each("e", "z", "{right}{right}a\r"))
+  expect editor.screen.lines().get(23) == "trouble in Phone"
 }
