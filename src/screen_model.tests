@@ -63,10 +63,19 @@ pub fn Document.refusal_to_mark(self, box_at: Int) -> Text? {
   "The shape {shape.name} trims {box.name}, so that box's own mark has to be keep."
 }
 
+// The shapes that have no crop, or a pin that breaks a box, apart from those that a heading such as
+// "Shapes 2–4 of 4" has in view.
+pub fn Document.trouble_beyond(self, heading: Str?) -> List<Text> {
+  (first, end) = if heading is some(title) { page_named_in(title, @shapes.size) } else { (0, 0) }
+  (@shapes[..first] + @shapes[end..])
+    .filter(shape => shape.crop is none or @boxes.any(box => harm_to(box, shape) is not none))
+    .map(shape => shape.name)
+}
+
 // The positions that a title such as "Shapes 2–4 of 4" stands for. A plain one stands for all.
 fn page_named_in(title: Str, count: Int) -> (Int, Int) {
-  [_, _, range, "of", total, ..] = title.words().list() else return (0, count)
-  expect total.to_int() == count
+  ["Shapes", range, "of", total, ..] = title.trim_prefix("╭").words().list() else return (0, count)
+  expect total.trim_suffix(",").to_int() == count
   [some(first), some(last)] =
     range.split_text("–").map(number => number.to_int()) else panic("{range} isn't a range")
   (first - 1, last)

@@ -1211,3 +1211,59 @@ test "a form, which covers the heading, doesn't hide the trouble" {
   editor.press(each("e", "z", "{right}{right}a\r"))
   expect editor.screen.lines().get(23) == "trouble in Phone"
 }
+
+// A small photograph with up to a dozen shapes, whose names may be long, and some of them pinned.
+fn any_plan_of_many_shapes(edit rng: random.Rng) -> Plan {
+  photo = model.any_photo(edit rng)
+  var all = model.any_boxes(edit rng, photo)
+  for at in 0..all.size { all[at].name = any_long_name(edit rng, "Box {at}") }
+  Plan.new(photo, all, List.filled_by(1 + rng.below(12), at => {
+    ratio = model.any_ratio(edit rng)
+    crops = model.working_crops(photo, ratio, [])
+    Shape {
+      name: any_long_name(edit rng, "Card {at}"),
+      ratio,
+      headline: model.any_share(edit rng),
+      pin: crops.get(rng.below(3 * crops.size + 1)),
+      exceptions: model.any_exceptions(edit rng, all),
+    }
+  }))
+}
+
+// Checks that a line ends by naming the first of these shapes and counting the rest, if there are
+// any.
+fn expect_trouble(words: Str, names: [Text], line: Str) {
+  first = names.first() else {
+    expect not words.contains("trouble")
+    return
+  }
+
+  rest = if names.size == 1 { "" } else { " and {names.size - 1} more" }
+  expect between(words, "trouble in ", rest) is some(shown) and is_fitted(shown, first, line)
+}
+
+test "at 80×24 or more, whatever is pressed, every shape in trouble is in view or pointed out" (
+  seed: u64,
+) {
+  var rng = random.new(seed), editor = window_on(any_plan_of_many_shapes(edit rng))
+  editor.session.resize((80 + rng.below(2) * rng.below(60), 24 + rng.below(2) * rng.below(20)))
+  editor.press("")
+  for _ in 0..25 {
+    shown = Document.parse(plan_json.encode(editor.state.shown()))
+    if shown.shapes.any(shape => shape.crop is none) {
+      expect editor.screen.contains("no crop works") or editor.screen.contains("trouble in")
+    }
+
+    if editor.state.mode is :answering(_) {
+      line = editor.screen.lines().last() else panic("the screen is blank")
+      expect_trouble(line, shown.trouble_beyond(none), line)
+    } else {
+      heading = editor.heading()
+      words = heading.cut_text(", ").1 else ""
+      expect_trouble(words, shown.trouble_beyond(heading), "╭ {heading} ╮")
+    }
+
+    editor.press(any_apt_keys(edit rng, editor.state.mode))
+    if editor.session.has_quit() { return }
+  }
+}
