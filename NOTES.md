@@ -18,6 +18,7 @@ None.
 12. Scaling loses no box, shape, pin or exception, and one undo brings back exactly what I had.
 13. `q` and Ctrl-C never drop my plan without asking, unless the file holds it at that moment.
 14. If I can scale a plan to a size, I can scale it straight back.
+15. At 80×24 or more, the screen never looks as if all is well while a shape has no crop.
 
 ## Other rules
 - A new plan has three shapes: a 3:1 banner, a 1:1 tile and a 9:16 phone header, each with a headline. If the first question is dismissed, the photograph is 6000×4000.
@@ -31,9 +32,10 @@ None.
 - A crop or a headline may touch a box's edge.
 - If several groups of boxes clash, groups are named until the boxes that are left allow a crop. A list that's too long for the screen is cut short there, but each of its boxes is marked in the list of boxes and named in the file.
 - A name that's too long for its row is cut short with an ellipsis, so that a box's numbers, a shape's "pinned" tag and an exception's star stay in view.
-- In the question on quitting, a name is cut short only as far as the terminal's width needs, and to no less than 4 columns. A control character in it is shown as �.
+- In the question on quitting and after "trouble in", a name is cut short only as far as the terminal's width needs, and to no less than 4 columns. A control character in it is shown as �.
 - If a box with an exception is in the way, and the sentence that names those boxes doesn't fit, its names are cut short, to as little as 10 columns, before the list is.
 - In the list of boxes, a warning takes the place of the mark, so an exception's star follows the warning, as in `in the way*`.
+- A shape that the photograph is too small for has no crop, so it's trouble too. Trouble goes by the plan that's shown, so it follows a placement before that's accepted.
 - With no shapes, the screen shows the boxes' own marks.
 - A box's middle pixel is at x plus half its width and y plus half its height, both rounded down.
 - An exception that has come to equal its box's own mark is still an exception, and has a star. `o` steps on from it.

@@ -33,6 +33,8 @@ The shaded part is what the selected shape's crop leaves out. The picture is rou
 
 A suggested crop shrinks to make room for its headline, but never to less than three quarters of the width that the boxes allow. If that isn't enough, the shape gets the crop that it would with no headline, and the screen says "No room for the headline."
 
+If a shape that's out of view has no crop, or a pin that breaks a box, the heading says so, as in "Shapes 1–3 of 5, trouble in Phone and 1 more". No room for a headline isn't trouble, and saving and quitting ask nothing about it. A form may cover the heading and the previews, so while one is open the last line says the same of all the shapes, in view or not.
+
 A shape may make an **exception** for a box: whole, trim, leave out or keep. For that shape alone, it takes the place of the box's own mark. Trim is only for a box whose own mark is keep, and lets the crop cut it so long as its middle pixel stays. A headline still avoids all of every box, and no exception moves a pin.
 
 The picture and the list of boxes have the marks of the selected shape, and each preview has its own shape's. An exception has a star, as in `whole*` or `in the way*`, and so does the name of a shape that has any. A trimmed box is drawn with dashes, or as `▚`.
@@ -83,6 +85,7 @@ A shape that has exceptions also has a member such as `"exceptions": [{"box": "S
 - A headline's spot has the size that was asked for, lies inside its crop and overlaps no box. It's missing only if the crop has no such spot.
 - One shape's exceptions never change another's crop, headline or boxes in the way.
 - A box gets a warning if it's named as in the way or a pinned crop breaks its rule, and never otherwise. Putting that on the screen, with the right shape's marks, is only tested.
+- A shape counts as in trouble if it has no crop or its crop breaks a box's rule, and never otherwise. Naming those that are out of view is only tested.
 
 **Edits.**
 - Apart from scaling, an edit stores the size, the box or the shape that it was given, and keeps all the rest, in order.
@@ -123,6 +126,7 @@ The proofs take Stet's own libraries, such as JSON's, at their word. They don't 
 - Which of several equally large crops is chosen, with or without trimmed boxes, and which quiet spot. Both are compared with a model that tries every rectangle of a small photograph.
 - Which way a tie goes when a pin is scaled, against the same model, and that each of its edges ends up within its shape's smallest crop, plus a pixel, of where it should be. From a rounded proof to its original, that's counted in the proof's pixels. Also that scaling keeps the selection, and that a refusal leaves the form open and says why.
 - The screen's numbers, names, marks, stars and warnings. As random keys edit, save, quit and reopen a plan, each screen is compared with what a model makes of the file's text. Names and numbers of every length are tried at 80 columns.
+- That every shape in trouble is in view or pointed out, as random keys edit plans of up to a dozen shapes, on screens of 80 by 24 and more.
 - The picture and the previews, pixel by pixel for small photographs. Rounding to cells has one example.
 - That each key does its job, the order that `o` goes in, how far an arrow moves things, which plan redo has waiting, and that main passes the opened plan to the interface.
 - Alt. The whole program is sent what terminals send for Alt with some 200 keys, in forms, in placements, at the question on quitting and with a box or a shape selected.

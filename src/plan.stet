@@ -344,6 +344,20 @@ pub fn Plan.has_exception(self, shape_at: Size, box_at: Size) -> Bool {
   @shapes.get(shape_at) is some(shape) and shape.exceptions.get(box_at) is not none
 }
 
+// Whether the shape has no crop, or one that breaks a box as it's marked for that shape.
+pub fn Plan.has_trouble(self, at: Size) -> Bool {
+  require at < @shapes.size
+  claim result
+    == not (@outcomes[at].framing() is some(framing)
+      and works(framing.crop, @photo, @shapes[at].ratio, @shapes[at].exceptions.marking(@boxes)))
+
+  match @outcomes[at] {
+    :suggested(_) => false
+    :pinned(framing) => @boxes_for(at).any(box => not box.allows(framing.crop))
+    :blocked(_) | :photo_too_small => true
+  }
+}
+
 pub fn Plan.unused_box_name(self) -> Text {
   var number = @boxes.size + 1
   while @boxes.any(box => box.name == "Box {number}") { number += 1 }

@@ -34,6 +34,18 @@ pub fn on_quitting(file: Str, is_file_changed: Bool, columns: Size) -> Text {
   })
 }
 
+// Names the first shape in trouble and counts the rest, apart from those that are in view.
+pub fn on_trouble(current: Plan, is_in_view: fn(Size) -> Bool, columns: Size) -> Text? {
+  var unseen = List<Size>()
+  for at in 0..current.shapes.size {
+    if not is_in_view(at) and current.has_trouble(at) { unseen.push(at) }
+  }
+
+  first = current.shapes[try unseen.first()]
+  rest = if unseen.size == 1 { "" } else { " and {unseen.size - 1} more" }
+  within(columns, room => "trouble in {shortened(first.name, room)}{rest}")
+}
+
 // Makes a line with as much room for each name in it as lets the other words fit.
 fn within(columns: Size, line_with: fn(Size) -> Text) -> Text {
   var room = columns

@@ -56,6 +56,7 @@ pub fn show(edit state: App) {
   for line in keys.hints(state) { hint_line(line) }
   if state.mode is :answering(form) {
     form_dialog(edit state, form)
+    trouble_behind_form(state.plan)
   } else {
     ui.on_event(event => event is :key(key, mods) and keys.press(edit state, key, mods))
   }
@@ -145,7 +146,13 @@ fn shapes_panel(state: App, columns: Size, rows: Size) {
     ui.theme().inactive_selection
   }
 
-  ui.panel(page.title("Shapes"), height: :fixed(preview_rows + 3), () => ui.row(gap: 1, () => {
+  var heading = page.title("Shapes")
+  room = max(columns - tui.display_width("╭ {heading},  ╮"), 0)
+  if report.on_trouble(state.shown(), at => page.first <= at < page.end, room) is some(trouble) {
+    heading.add(", {trouble}")
+  }
+
+  ui.panel(heading, height: :fixed(preview_rows + 3), () => ui.row(gap: 1, () => {
     for at in page.first..page.end {
       style = if at == state.shape_at { selection } else { Style {} }
       ui.column(width: :fill, () => shape_tile(state.shown(), at, style, preview_rows))
@@ -189,6 +196,14 @@ fn shape_tile(current: Plan, at: Size, style: Style, preview_rows: Size) {
       ui.label("no crop works", style: ui.theme().error, align: :center)
     })
   }
+}
+
+// A form may cover the shapes' heading and any preview, so this goes on top, on the last line.
+fn trouble_behind_form(current: Plan) {
+  ui.with_size(height: :fixed(0), (columns, _) => {
+    trouble = report.on_trouble(current, _ => false, columns) else return
+    ui.overlay(:bottom_left, width: :fill, () => ui.label(trouble, style: ui.theme().error))
+  })
 }
 
 fn form_dialog(edit state: App, take form: Form) {

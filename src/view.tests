@@ -1212,6 +1212,14 @@ test "a form, which covers the heading, doesn't hide the trouble" {
   expect editor.screen.lines().get(23) == "trouble in Phone"
 }
 
+test "nor does a form that's as tall as the screen" {
+  tall = four_shapes().with_box(0, MarkedBox { ..tower, name: "Tower\n".repeat(30) })
+  var editor = window_on(tall)
+  editor.press("z600x400\r")
+  expect editor.screen.lines()[0].contains("How large is the photograph?")
+  expect editor.screen.lines().get(23) == "trouble in Phone"
+}
+
 // A small photograph with up to a dozen shapes, whose names may be long, and some of them pinned.
 fn any_plan_of_many_shapes(edit rng: random.Rng) -> Plan {
   photo = model.any_photo(edit rng)
