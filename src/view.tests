@@ -1275,3 +1275,19 @@ test "at 80×24 or more, whatever is pressed, every shape in trouble is in view 
     if editor.session.has_quit() { return }
   }
 }
+
+test "m says what it did to a box that the shown shape has an exception for, until the next key" {
+  var editor = window_on(four_shapes())
+  editor.press("{right.repeat(3)}{down}{down}o")
+  for mark in ["leave out", "whole"] {
+    editor.press("m")
+    expect editor.status() == "Sign's own mark is now {mark}. Phone still has it as whole*."
+    expect editor.crops()[3] == rect(3125, 0, 2250, 4000)
+  }
+
+  editor.press(each(down, "j", "\t", "{ctrl_c}{escape}"))
+  expect editor.status().starts_with("Sign (whole*) is 800×600 at 1000,1500. ")
+
+  editor.press("{left.repeat(3)}{down}m")
+  expect editor.status().starts_with("Sign (keep) is 800×600 at 1000,1500. ")
+}
