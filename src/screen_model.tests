@@ -23,8 +23,8 @@ pub data Exception { box: Text, mark: Mark }
 pub fn Document.parse(bytes: [u8]) -> Document { json.decode_strict<Document>(bytes) }
 
 // Checks a screen that's large enough to cut no text short. `box_at` is none if no box is selected.
-// `refusal` is a warning that should have taken the status line's place.
-pub fn Document.expect_on(self, screen: Str, shape_at: Int, box_at: Int?, refusal: Text? = none) {
+// `notice` is what should have taken the status line's place.
+pub fn Document.expect_on(self, screen: Str, shape_at: Int, box_at: Int?, notice: Text? = none) {
   lines = screen.lines().map(line => line.words().list().join(" "))
   expect screen.contains(" {@photo.width}×{@photo.height} ")
 
@@ -37,7 +37,7 @@ pub fn Document.expect_on(self, screen: Str, shape_at: Int, box_at: Int?, refusa
   expect inside_border(lines[top + 1]) == tiles.map(shape => @title_of(shape)).join(" ")
   expect screen.count("no crop works") == tiles.count(shape => shape.crop is none)
 
-  status_at = lines.find_last_where(line => if refusal is some(words) {
+  status_at = lines.find_last_where(line => if notice is some(words) {
     line == words
   } else {
     line.contains("campus.json")
@@ -45,7 +45,7 @@ pub fn Document.expect_on(self, screen: Str, shape_at: Int, box_at: Int?, refusa
 
   expect lines[bottom + 1..status_at].join(" ") == @sentences_on(@shapes.get(shape_at))
 
-  if box_at is some(at) and refusal is none and not lines[status_at].contains("before you quit?") {
+  if box_at is some(at) and notice is none and not lines[status_at].contains("before you quit?") {
     label = labeled(@boxes[at], @shapes.get(shape_at))
     expect lines[status_at].starts_with("{label} is {spelled(@boxes[at].area)}. ")
   }
@@ -56,11 +56,17 @@ pub fn Document.expect_on(self, screen: Str, shape_at: Int, box_at: Int?, refusa
   }
 }
 
-// What `m` says if a shape trims this box.
-pub fn Document.refusal_to_mark(self, box_at: Int) -> Text? {
+// What `m` has to say, unless the status line will show the box's new mark: that a shape trims the
+// box, or that the shown shape's exception hides the change.
+pub fn Document.notice_after_m(self, shape_at: Int, box_at: Int) -> Text? {
   box = @boxes[box_at]
-  shape = try @shapes.first_where(each => exception_for(box, each) == :trim)
-  "The shape {shape.name} trims {box.name}, so that box's own mark has to be keep."
+  if @shapes.first_where(each => exception_for(box, each) == :trim) is some(trimming) {
+    return "The shape {trimming.name} trims {box.name}, so that box's own mark has to be keep."
+  }
+
+  shown = try @shapes.get(shape_at)
+  (own, exception) = (words_for(box.mark).1, words_for(try exception_for(box, shown)).1)
+  "{box.name}'s own mark is now {own}. {shown.name} still has it as {exception}*."
 }
 
 // The shapes that have no crop, or a pin that breaks a box, apart from those that a heading such as

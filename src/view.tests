@@ -527,9 +527,14 @@ fn on_disk() -> Document? {
 fn Editor.checked_screen(self, last_typed: Str = "") -> Document {
   shown = Document.parse(plan_json.encode(@state.shown()))
   box_at: Int? = if @state.focus == :boxes { @state.box_at } else { none }
-  refusal = if last_typed == "m" and box_at is some(at) { shown.refusal_to_mark(at) } else { none }
-  shown.expect_on(@screen, @state.shape_at, box_at, refusal)
-  if @state.mode is not :quitting(_) and refusal is none {
+  notice = if last_typed == "m" and box_at is some(at) {
+    shown.notice_after_m(@state.shape_at, at)
+  } else {
+    none
+  }
+
+  shown.expect_on(@screen, @state.shape_at, box_at, notice)
+  if @state.mode is not :quitting(_) and notice is none {
     expect @screen.contains("Saved in") == (on_disk() == shown)
   }
 
@@ -1290,4 +1295,36 @@ test "m says what it did to a box that the shown shape has an exception for, unt
 
   editor.press("{left.repeat(3)}{down}m")
   expect editor.status().starts_with("Sign (keep) is 800×600 at 1000,1500. ")
+}
+
+test "whatever the marks and the names, m shows the box's new mark on one line" (
+  seed: u64,
+  drawn_mark: boxes.Mark,
+  exception: boxes.Mark?,
+) {
+  var rng = random.new(seed)
+  mark = model.own_mark_for(drawn_mark, exception)
+  box = MarkedBox { ..sign, name: any_long_name(edit rng, "Sign"), mark }
+  phone = shape_of(any_long_name(edit rng, "Phone"), 9, 16)
+  var editor = window_on(
+    Plan.new(
+      four_shapes().photo,
+      [box],
+      [Shape { ..phone, exceptions: Exceptions.of([exception]) }],
+    )
+  )
+
+  editor.press("{down}m")
+  (own, status) = (editor.state.plan.boxes[0].mark, editor.status())
+  expect (own == mark) == (exception == :trim)
+  match exception {
+    none => expect status.contains(" ({own.title}) is ")
+    some(:trim) => expect editor.screen.contains("The shape Phone")
+    some(shown) => {
+      (box_name, some(rest)) =
+        status.cut_text("'s own mark is now {own.title}. ") else panic("{status}")
+      shape_name = rest.strip_suffix(" still has it as {shown.title}*.") else panic("{status}")
+      expect is_fitted(box_name, box.name, status) and is_fitted(shape_name, phone.name, status)
+    }
+  }
 }
