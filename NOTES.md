@@ -32,7 +32,7 @@ None.
 - A crop or a headline may touch a box's edge.
 - If several groups of boxes clash, groups are named until the boxes that are left allow a crop. A list that's too long for the screen is cut short there, but each of its boxes is marked in the list of boxes and named in the file.
 - A name that's too long for its row is cut short with an ellipsis, so that a box's numbers, a shape's "pinned" tag and an exception's star stay in view.
-- In the question on quitting and after "trouble in", a name is cut short only as far as the terminal's width needs, and to no less than 4 columns. A control character in it is shown as �.
+- In the question on quitting, after "trouble in" and in what `m` says under an exception, a name is cut short only as far as the terminal's width needs, and to no less than 4 columns. Of two names, the longer is cut first. A control character in one is shown as �.
 - If a box with an exception is in the way, and the sentence that names those boxes doesn't fit, its names are cut short, to as little as 10 columns, before the list is.
 - In the list of boxes, a warning takes the place of the mark, so an exception's star follows the warning, as in `in the way*`.
 - A shape that the photograph is too small for has no crop, so it's trouble too. Trouble goes by the plan that's shown, so it follows a placement before that's accepted.

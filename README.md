@@ -48,7 +48,7 @@ If the site shrinks your upload, or the original comes after a proof, `c` **scal
 | `Enter` | Places the selected box by hand, or the selected shape's crop, which pins it. The arrows then move it, `Space` switches between moving and resizing, `f` changes the step, down to one pixel, and `Enter` accepts or `Esc` cancels |
 | `p` | Pins the shape's crop where it is, or unpins it |
 | `e` | Edits a box's name and exact pixels, or a shape's name, proportions and headline size |
-| `m` | Changes a box's own mark, and leaves its exceptions. It's refused while any shape trims the box |
+| `m` | Changes a box's own mark, and leaves its exceptions. If the shown shape has one for the box, the status line gives both marks until the next key. It's refused while any shape trims the box |
 | `o` | Steps the selected box's exception, for the shape that's shown, through whole, trim, leave out, keep and none. It skips the box's own mark, and trim unless that mark is keep |
 | `d` | Deletes the selected box or shape, with its exceptions |
 | `a`, `z` | Adds a shape, or changes the photograph's size without scaling anything |
@@ -93,7 +93,7 @@ A shape that has exceptions also has a member such as `"exceptions": [{"box": "S
 - A form stores its answers, changes only what it's about, and never changes an exception. Only the form for scaling moves a pin.
 - A pin changes only by `p`, by accepting a placement, by deleting its shape, by scaling, or by undo and redo. `p`, a placement and a deletion touch only the selected shape. Pinning takes the crop that was suggested, and a placement is accepted as it's shown.
 - An exception changes only by `o`, by deleting its box or its shape, or by undo and redo. `o` changes just the selected shape's exception for the selected box, and a deletion leaves every other exception with its box and its shape. A new box or shape has none.
-- `m` is refused, with a warning, if a shape trims the box, and never otherwise. The warning's words are only tested.
+- `m` is refused, with a warning, if a shape trims the box, and never otherwise. The warning's words are only tested, and so is what the status line says of a change under an exception.
 - A box goes only by being deleted, or by undo and redo.
 - Outside a form, a key that's read as having Alt changes nothing, saves nothing and doesn't quit. Telling Alt from Esc, and what it does in a form, are only tested.
 - Undo brings back the plan from before the last change. The first size isn't a step of its own, and nor is a new box's name.

@@ -28,6 +28,8 @@ pub type App {
   pub readonly mode: Mode,
   // This is shown until the next key.
   pub warning: Text = "",
+  // So is the selected box's own mark, if it has just changed under the selected shape's exception.
+  pub is_own_mark_shown: Bool = false,
   pub readonly focus: Focus = :shapes,
   pub readonly shape_at: Size = 0,
   pub readonly box_at: Size = 0,
@@ -304,6 +306,7 @@ pub fn App.change_mark(edit self) {
   }
 
   @accept(changed)
+  @is_own_mark_shown = @plan.has_exception(@shape_at, @box_at)
 }
 
 // Steps the selected shape's exception for the selected box.

@@ -26,6 +26,16 @@ pub fn on_box(box: MarkedBox, is_exception: Bool) -> Text {
   "({box.mark.title}{star(is_exception)}) is {box.area}."
 }
 
+// Says that a box's own mark has changed, though this shape has an exception for it.
+pub fn on_own_mark(current: Plan, shape_at: Size, box_at: Size, columns: Size) -> Text {
+  (box, shape) = (current.boxes[box_at], current.shapes[shape_at])
+  exception = shape.exceptions.get(box_at) else panic("the shape has an exception for the box")
+  within(columns, room => {
+    "{shortened(box.name, room)}'s own mark is now {box.mark.title}. "
+      + "{shortened(shape.name, room)} still has it as {exception.title}*."
+  })
+}
+
 pub fn on_quitting(file: Str, is_file_changed: Bool, columns: Size) -> Text {
   within(columns, room => if is_file_changed {
     "Someone else has changed {shortened(file, room)}. Save over it before you quit?"

@@ -70,6 +70,11 @@ fn status_line(state: App, selected: MarkedBox?, columns: Size) {
 
   if not state.warning.is_empty() { return ui.text(state.warning, style: alert) }
 
+  if state.is_own_mark_shown {
+    words = report.on_own_mark(state.plan, state.shape_at, state.box_at, columns)
+    return ui.text(words, style: alert)
+  }
+
   is_saved = state.file.holds(state.shown())
   saving = tui.truncate(
     "{if is_saved { "Saved in" } else { "Not yet saved in" }} {state.file.name()}",
