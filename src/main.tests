@@ -102,6 +102,68 @@ test "a file in which trim is a box's own mark is left alone" {
   expect run_typing("sq") == 1 and Fs.files["campus.json"] == text
 }
 
+// A file with every kind of object that a plan has. Each capital is a place for one more member.
+const file_with_places = `
+  {A
+    "photo": {B "width": 60, "height": 40},
+    "boxes": [{C "name": "tower", "mark": "keep", "area": {D "x": 0, "y": 0, "width": 9, "height": 9}}],
+    "shapes": [
+      {E "name": "banner", "ratio": {"width": 3, "height": 1}},
+      {
+        "name": "tile",
+        "ratio": {F "width": 1, "height": 1},
+        "headline_percent": {G "width": 50, "height": 10},
+        "exceptions": [{H "box": "tower", "mark": "whole"}],
+        "crop": {I "x": 0, "y": 0, "width": 40, "height": 40},
+        "headline": {J "x": 15, "y": 18, "width": 20, "height": 4}
+      }
+    ]
+  }
+  `
+
+// Runs the program on that file with one more member, and returns the message that refuses it.
+fn refusal_of(member: Str, place: Char) -> Text {
+  text = file_with_places.char_list()
+    .map(each => if each == place {
+      "{member},"
+    } else if each is 'A'..='J' {
+      ""
+    } else {
+      "{each}"
+    })
+    .join("")
+  Fs.files["campus.json"] = copy text.bytes
+  expect run_typing("sq") == 1 and Fs.files["campus.json"] == text
+  [message] = Log.lines else panic("it should log one line")
+  message
+}
+
+test "a file with an unknown member is left alone, and the member is named, at any depth" {
+  (place, member, path) = each(
+    (Char('A'), `"credit": "News office"`, "credit"),
+    ('B', `"dpi": null`, "photo.dpi"),
+    ('C', `"note": "x"`, "boxes[0].note"),
+    ('D', `"z": {"a": [1]}`, "boxes[0].area.z"),
+    ('E', `"pined": true, "other": 1`, "shapes[0].pined"),
+    ('F', `"depth": 1`, "shapes[1].ratio.depth"),
+    ('G', `"font": []`, "shapes[1].headline_percent.font"),
+    ('H', `"why": 1`, "shapes[1].exceptions[0].why"),
+    ('I', `"angle": 1`, "shapes[1].crop.angle"),
+    ('J', `"text": 1`, "shapes[1].headline.text"),
+    ('A', `"légende": 1`, "légende"),
+    ('C', `"l\u00e9gende": 1`, "boxes[0].légende"),
+    ('A', `"": 1`, ""),
+  )
+  expect refusal_of(member, place).contains("isn't a valid plan: \"{path}\": isn't known")
+}
+
+test "no control character in an unknown member's name reaches the terminal" {
+  control = each(`\u001b[2J`, `\n`, `\u0000`, `\u009b`, `\u202e`, "\x7f", "\u{9b}", "\u{202e}")
+  message = refusal_of("\"one{control}two\": 1", 'C')
+  expect message.contains("boxes[0].one") and message.contains("two")
+  expect not message.char_list().any(each => each.is_unsafe_to_print())
+}
+
 test "Ctrl-C isn't a success, and asks once about unsaved work" {
   expect run_typing("\x03") == 130
   expect run_typing("640x480\rz\x03\x03") == 130 and Stdout.out.contains("before you quit?")
