@@ -57,5 +57,6 @@ None.
 - A folder that isn't there is noticed only at the first save, which fails until the folder is made.
 - A file that isn't a valid plan is left alone, and the program exits with 1. Ctrl-C exits with 130.
 - A file isn't a valid plan if an exception names no box of the plan, if a shape names a box twice, or if it trims a box whose own mark isn't keep. The message names the shape and the box. Nor is it valid if a box's own mark is trim.
+- A file with a member that the program doesn't know isn't a valid plan. The message names the first such member, in JSON's quotes, with control characters escaped. A name of over 100 bytes is cut short.
 - When a file is opened, its pinned crops are the only crops taken from it. The other coordinates are worked out again. It can count as saved whatever the order of its exceptions.
 - If someone else has changed the file since it was opened or saved, a save is refused once, and the next one replaces it, however much later that comes.

@@ -76,6 +76,8 @@ The file is JSON, with the `photo`, its `boxes` and its `shapes`. Coordinates ar
 
 A shape that has exceptions also has a member such as `"exceptions": [{"box": "Sign", "mark": "whole"}]`, where a mark is `whole`, `trim`, `leave_out` or `keep`. They're saved in the order of the boxes, and read in any order. A file is refused if an exception names no box, if a shape names a box twice, or if it trims a box whose own mark isn't keep.
 
+A file with a member that the program doesn't know is refused too, and the message says which it is and where, as in `boxes[0].note`.
+
 ## What's proved
 **Crops.** These hold of every plan, whether it was drawn or read from a file. A box's mark here is the one that it has for the shape:
 - Every crop, suggested or pinned, lies inside the photograph, in whole pixels and at exactly its shape's proportions. A pinned shape's crop is its pin.
