@@ -39,7 +39,7 @@ A shape may make an **exception** for a box: whole, trim, leave out or keep. For
 
 The picture and the list of boxes have the marks of the selected shape, and each preview has its own shape's. An exception has a star, as in `whole*` or `in the way*`, and so does the name of a shape that has any. A trimmed box is drawn with dashes, or as `▚`.
 
-If the site shrinks your upload, or the original comes after a proof, `c` **scales** the plan to that copy's size. It has to be the same picture: scale either size to the other's width or height, round down or up, and you get the other. So 6000×4000 goes to 1024×683, and back. Each box's edges are rounded outward, so it still covers what it outlined. A pin stays pinned, and frames the same part as nearly as its exact proportions allow. The suggested crops are worked out again. A copy that's too small for any crop of a pinned shape is refused until you unpin it.
+If the site shrinks your upload, or the original comes after a proof, `c` **scales** the plan to that copy's size. It has to be the same picture: one of the two sizes, scaled to the other's width or height and rounded down or up, gives the other. So 6000×4000 goes to 1024×683, and back. Each box's edges are rounded outward, so it still covers what it outlined. A pin stays pinned, and frames the same part as nearly as its exact proportions allow. The suggested crops are worked out again. A copy that's too small for any crop of a pinned shape is refused until you unpin it.
 
 | Key | What it does |
 |-|-|
@@ -112,7 +112,7 @@ A file with a member that the program doesn't know is refused too, and the messa
 - The saved text has all of the plan: the photograph, the boxes and their marks, and each shape's name, proportions, headline size, exceptions, pin, crop, headline spot and boxes in the way.
 - That text decodes to the same plan, with the same suggested crops. Any other text that decodes, such as one edited by hand, keeps its boxes, its pins and its exceptions. It has no exception that names a missing box, repeats a box or trims one that it may not.
 - Only a missing file is taken for a new plan, and opening writes nothing.
-- Only `s`, or `y` when quitting, writes the file, and what it writes is the plan that's being shown. A plan counts as saved only after a write that worked, or if the file had all of it when it was opened. It stops counting once `q` or Ctrl-C fails to read those same contents there. A failed save keeps the plan, and sets a warning.
+- Only `s`, or `y` when quitting, writes the file, and what it writes is the plan that's being shown. A plan counts as saved only after a write that worked, or if the file had all of it when it was opened. It stops counting if the file is looked at again, and those same contents aren't read there. A failed save keeps the plan, and sets a warning.
 - `q` and `y` quit only if that very key has read the plan from the file, or saved it there. Ctrl-C asks first unless it has just read the plan there, the photograph has no size yet or the question is already up. Which question is asked is only tested. What's typed in an open form isn't yet part of the plan.
 - No file's contents can crash the code that decodes them and finds the crops, except by running out of stack or memory.
 

@@ -30,14 +30,14 @@ pub fn on_box(box: MarkedBox, is_exception: Bool) -> Text {
 pub fn on_own_mark(current: Plan, shape_at: Size, box_at: Size, columns: Size) -> Text {
   (box, shape) = (current.boxes[box_at], current.shapes[shape_at])
   exception = shape.exceptions.get(box_at) else panic("the shape has an exception for the box")
-  within(columns, room => {
+  fitted_line(columns, room => {
     "{shortened(box.name, room)}'s own mark is now {box.mark.title}. "
       + "{shortened(shape.name, room)} still has it as {exception.title}*."
   })
 }
 
 pub fn on_quitting(file: Str, is_file_changed: Bool, columns: Size) -> Text {
-  within(columns, room => if is_file_changed {
+  fitted_line(columns, room => if is_file_changed {
     "Someone else has changed {shortened(file, room)}. Save over it before you quit?"
   } else {
     "Save {shortened(file, room)} before you quit?"
@@ -53,11 +53,11 @@ pub fn on_trouble(current: Plan, is_in_view: fn(Size) -> Bool, columns: Size) ->
 
   first = current.shapes[try unseen.first()]
   rest = if unseen.size == 1 { "" } else { " and {unseen.size - 1} more" }
-  within(columns, room => "trouble in {shortened(first.name, room)}{rest}")
+  fitted_line(columns, room => "trouble in {shortened(first.name, room)}{rest}")
 }
 
 // Makes a line with as much room for each name in it as lets the other words fit.
-fn within(columns: Size, line_with: fn(Size) -> Text) -> Text {
+fn fitted_line(columns: Size, line_with: fn(Size) -> Text) -> Text {
   var room = columns
   while room > min_name_columns and tui.display_width(line_with(room)) > columns { room -= 1 }
   line_with(room)
