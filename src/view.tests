@@ -1319,7 +1319,10 @@ test "whatever the marks and the names, m shows the box's new mark on one line" 
   expect (own == mark) == (exception == :trim)
   match exception {
     none => expect status.contains(" ({own.title}) is ")
-    some(:trim) => expect editor.screen.contains("The shape Phone")
+    some(:trim) => {
+      expect editor.state.warning.starts_with("The shape {phone.name} trims {box.name}, so ")
+      expect editor.screen.contains("\nThe shape") and not editor.screen.contains("mark is now")
+    }
     some(shown) => {
       (box_name, some(rest)) =
         status.cut_text("'s own mark is now {own.title}. ") else panic("{status}")
