@@ -65,6 +65,18 @@ test "a failed save that reached the file isn't taken for someone else's" {
   expect on_disk() == square_plan(300)
 }
 
+test "someone else's save isn't taken for one of mine that failed before it wrote anything" {
+  var mine = PlanFile.new("plan.json")
+  mine.save(square_plan(100))
+  Fs.denied = ["plan.json"]
+  expect mine.save(square_plan(200)) fails :failed(_)
+  Fs.denied = []
+
+  io.save("plan.json", plan_json.encode(square_plan(200)))
+  expect mine.look_again()
+  expect mine.save(square_plan(300)) fails :changed_elsewhere
+}
+
 test "each change by someone else gets its own refusal" {
   var mine = PlanFile.new("plan.json")
   mine.save(square_plan(100))
