@@ -52,7 +52,7 @@ None.
 - Ctrl-C accepts a box or a crop that's still being placed before it asks, as a step that can be undone. It drops what's typed in an open form, as Esc does, and doesn't ask about that.
 - Unsaved work doesn't outlive a closed terminal or a signal.
 - If someone replaces or deletes the file, the screen still says "Saved in" until `q`, Ctrl-C or a save looks at it. From then on the plan isn't saved until the next save that works, even if the file is put back.
-- On quitting, anything but a regular file counts as unreadable. What one of my own failed saves left there isn't someone else's change, so it gets the usual question.
+- On quitting, anything but a regular file counts as unreadable. What one of my own saves had begun to write when it failed is never taken for someone else's change, so it gets the usual question and no refusal.
 - In a form, Alt with a key may edit the current field's text. Otherwise it does nothing. A key that follows Esc may be taken for Alt, but only within a tenth of a second, or if both are typed during a slow search.
 - A folder that isn't there is noticed only at the first save, which fails until the folder is made.
 - A file that isn't a valid plan is left alone, and the program exits with 1. Ctrl-C exits with 130.

@@ -141,7 +141,7 @@ fn PlanFile.replace_with(edit self, written: [u8]) {
   claim if succeeds { io.update returned _ }
   claim @path == old @path and @saved is none
 
-  var found: List<u8>? = none
+  var found: List<u8>? = none, may_have_written = false
   io.update(@path, on_disk => {
     claim if succeeds { result == written }
 
@@ -153,6 +153,7 @@ fn PlanFile.replace_with(edit self, written: [u8]) {
       fail SaveFailure.changed_elsewhere
     }
 
+    may_have_written = true
     copy written
   }) catch e {
     match e {
@@ -161,7 +162,7 @@ fn PlanFile.replace_with(edit self, written: [u8]) {
         fail failure
       }
       io.Error(error) => {
-        @attempts.push_unique(copy written)
+        if may_have_written { @attempts.push_unique(copy written) }
         fail SaveFailure.failed("{error.unquoted()}")
       }
     }
