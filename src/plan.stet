@@ -370,7 +370,8 @@ fn replaced<T: Copy>(items: [T], at: Size, take item: T) -> List<T> {
   changed
 }
 
-// The first two rules in NOTES.md, in pixels, for every crop that any plan has.
+// Every crop that any plan has is inside the photograph and in proportion, and a suggested one
+// honors each box, pixel by pixel.
 pub proof fn no_crop_does_harm(plan: Plan, at: Size) {
   require at < plan.shapes.size
 
@@ -412,7 +413,7 @@ pub proof fn no_crop_does_harm(plan: Plan, at: Size) {
   }
 }
 
-// The fourth rule in NOTES.md, in pixels, for every headline that any plan has.
+// Every pixel of every headline is in its crop, and in no box.
 pub proof fn no_headline_does_harm(plan: Plan, at: Size) {
   require at < plan.shapes.size
 
@@ -425,7 +426,7 @@ pub proof fn no_headline_does_harm(plan: Plan, at: Size) {
   }
 }
 
-// The ninth rule in NOTES.md: what becomes of a shape doesn't depend on the other shapes at all.
+// What becomes of a shape doesn't depend on the other shapes at all.
 pub proof fn no_shape_affects_another(plan: Plan, at: Size, other: Plan, other_at: Size) {
   require at < plan.shapes.size, other_at < other.shapes.size
   require other.photo == plan.photo, other.boxes == plan.boxes
@@ -433,8 +434,7 @@ pub proof fn no_shape_affects_another(plan: Plan, at: Size, other: Plan, other_a
   claim other.outcomes[other_at] == plan.outcomes[at]
 }
 
-// The eleventh rule in NOTES.md, in pixels: if a pixel of the copy shows any part of one that a box
-// had, the box has it.
+// If a pixel of the copy shows any part of one that a box had, the box has it.
 pub proof fn scaling_uncovers_nothing(
   before: Plan,
   after: Plan,
@@ -451,7 +451,7 @@ pub proof fn scaling_uncovers_nothing(
   claim after.boxes[at].area.has_pixel(copy_x, copy_y)
 }
 
-// The fourteenth rule in NOTES.md: a plan that was scaled can be scaled straight back.
+// A plan that was scaled can be scaled straight back.
 pub proof fn scaling_can_be_reversed(before: Plan, scaled: Dimensions) {
   claim if before.scaled_to(scaled) returns after { not (after.scaled_to(before.photo) fails _) }
 }
