@@ -8,6 +8,7 @@ import unix { FakeTerminal }
 import extra/tui
 import ./geometry
 import ./plan { Plan }
+import ./typing { clear_field, ctrl_c, down, escape }
 
 with Env = FakeEnv { vars: Map(), arguments: ["campus.json"] },
   Fs, Disk, FileInfo, FileControl = FakeDisk.new(),
@@ -16,9 +17,6 @@ with Env = FakeEnv { vars: Map(), arguments: ["campus.json"] },
   Stdin = FakeStdin { input: [], stays_open: true },
   Stdout, Console = FakeStdout.new(),
   Terminal = FakeTerminal.new()
-
-const escape = "\x1b"
-const down = "\x1b[B"
 
 // Types a key each second, so that a frame is drawn after every one.
 fn run_typing(keys: Str) -> u8 {
@@ -50,7 +48,7 @@ test "a pin stays through a new run, a new size, a new box and another shape's d
 
 test "quitting with unsaved work asks first" {
   expect run_typing("640x480\rqn") == 0 and not Fs.files.has("campus.json")
-  expect run_typing("640x480\rq\x1bdqy") == 0 and saved_plan().shapes.size == 2
+  expect run_typing("640x480\rq{escape}dqy") == 0 and saved_plan().shapes.size == 2
 }
 
 test "a save that fails doesn't quit, or harm the file" {
@@ -165,14 +163,14 @@ test "no control character in an unknown member's name reaches the terminal" {
 }
 
 test "Ctrl-C isn't a success, and asks once about unsaved work" {
-  expect run_typing("\x03") == 130
-  expect run_typing("640x480\rz\x03\x03") == 130 and Stdout.out.contains("before you quit?")
+  expect run_typing(ctrl_c) == 130
+  expect run_typing("640x480\rz{ctrl_c}{ctrl_c}") == 130 and Stdout.out.contains("before you quit?")
 }
 
 test "Ctrl-C asks about a crop that's being placed, and yes saves it" {
   _ = run_typing("640x480\rsq")
   suggested = saved_plan().outcomes[0].framing()?.crop
-  expect run_typing("\r\x03y") == 0
+  expect run_typing("\r{ctrl_c}y") == 0
   expect suggested is not none and saved_plan().shapes[0].pin == suggested
 }
 
@@ -212,7 +210,12 @@ fn watch_screen(seconds: Size) -> List<tui.Frame> {
 fn screen_after(groups: [Str]) -> Text { screens_after(groups)[groups.size - 1].text() }
 
 fn save_plan_with_tower() {
-  _ = screen_after(["6000x4000\r", "k\rTower\r", "e\t\x153700,700\t\x151100x1700\r", "s"])
+  _ = screen_after([
+    "6000x4000\r",
+    "k\rTower\r",
+    "e\t{clear_field}3700,700\t{clear_field}1100x1700\r",
+    "s",
+  ])
 }
 
 test "Alt-D, Alt-Backspace and Alt-B leave a box's form open, and the box as it was" {

@@ -10,36 +10,13 @@ import ./plan_file { PlanFile }
 import ./plan_json
 import ./screen_model { Document, Exception }
 import ./shapes { Shape }
+import ./typing { clear_field, ctrl_c, down, escape, left, right, up }
+import ./view_tests/editor { Editor, after_typing, on_disk }
 
 with Fs, Disk, FileInfo, FileControl = FakeDisk.new()
 
-const escape = "\x1b"
-const clear_field = "\x15"
-const up = "\x1b[A"
-const down = "\x1b[B"
-const right = "\x1b[C"
-const left = "\x1b[D"
-
-type Editor { state: App, session: ui.Session, screen: Text = "" }
-
-// Starts the program on a new plan, and types each group of keys.
-fn after_typing(groups: [Str]) -> Editor {
-  var editor = Editor {
-    state: App.new(PlanFile.new("campus.json"), none),
-    session: ui.Session.new((80, 24)),
-  }
-
-  editor.press("")
-  for keys in groups { editor.press(keys) }
-  editor
-}
-
-fn Editor.press(edit self, keys: Str) {
-  @session.send_keys(keys)
-  edit state = @state
-  @screen =
-    @session.render((edit provider) => with ui.View = edit provider { show(edit state) }).text()
-}
+// It has room for every word.
+const large_screen: (Size, Size) = (160, 50)
 
 test "the program begins by asking for the photograph's size" {
   expect after_typing([]).screen.contains("How large is the photograph?")
@@ -248,7 +225,7 @@ const earlier_file = `
 
 test "a scrap that an earlier file suggested is worked out again, and saved with no headline" {
   Fs.files["campus.json"] = copy earlier_file.bytes
-  var editor = opened_on_a_large_screen()
+  var editor = Editor.open(large_screen)
   expect editor.screen.contains("Suggested crop 4000×4000 at 1000,0. No room for the headline.")
   expect editor.screen.contains("Not yet saved")
 
@@ -259,7 +236,7 @@ test "a scrap that an earlier file suggested is worked out again, and saved with
 
 test "a scrap that was pinned stays, with its headline, until it's unpinned" {
   Fs.files["campus.json"] = earlier_file.replace(`"pinned": false`, `"pinned": true`).into_bytes()
-  var editor = opened_on_a_large_screen()
+  var editor = Editor.open(large_screen)
   expect editor.screen.contains("Pinned crop 1000×1000 at 0,1500. Headline 600×150 at 200,1925.")
   editor.press("p")
   expect editor.screen.contains("Suggested crop 4000×4000 at 1000,0. No room for the headline.")
@@ -352,7 +329,7 @@ test "f goes round the three steps" {
 }
 
 test "Ctrl-C doesn't drop a box that's being placed, and one undo does" {
-  var editor = after_typing(["6000x4000\r", "s", "k", left, "\x03", escape])
+  var editor = after_typing(["6000x4000\r", "s", "k", left, ctrl_c, escape])
   expect editor.screen.contains("Box 1 (keep) is 1000×1000 at 2400,1500.")
   editor.press("u")
   expect editor.state.plan.boxes.is_empty() and editor.screen.contains("Saved in")
@@ -458,12 +435,8 @@ test "no name pushes a number, a mark, a star or a warning off a screen of 80 co
     }),
   )
 
-  var editor = Editor {
-    state: App.new(PlanFile.new("./{"c".repeat(1 + rng.below(40))}.json"), current),
-    session: ui.Session.new((80 + rng.below(2) * rng.below(40), 24)),
-  }
-
-  editor.press("")
+  file = PlanFile.new("./{"c".repeat(1 + rng.below(40))}.json")
+  var editor = Editor.new(App.new(file, current), (80 + rng.below(2) * rng.below(40), 24))
   editor.press(down)
   (shown, star) = (exception else mark, if exception is none { "" } else { "*" })
   trouble = report.trouble_with(MarkedBox { ..box, mark: shown }, current.outcomes[0])
@@ -484,21 +457,13 @@ test "no name pushes a number, a mark, a star or a warning off a screen of 80 co
   expect titles.count("*") >= 3 * star.size
 }
 
-// Starts the program on whatever the file holds, with room on the screen for every word.
-fn opened_on_a_large_screen() -> Editor {
-  (file, saved) = plan_file.open("campus.json")
-  var editor = Editor { state: App.new(file, saved), session: ui.Session.new((160, 50)) }
-  editor.press("")
-  editor
-}
-
 // Keys that mean something now, so that a short walk gets to pins, clashes and saves.
 fn any_apt_keys(edit rng: random.Rng, mode: app.Mode) -> Text {
   choices: List<Text> = match mode {
-    :browsing => [up, down, left, right, right, "\r", "\x03"]
+    :browsing => [up, down, left, right, right, "\r", ctrl_c]
       + "kxwwppmoooeeazccdurssq".char_list().map(key => "{key}")
     :placing(_) => [up, down, left, right].map(arrow => arrow.repeat(1 + rng.below(5)))
-      + [" ", " {left}{left}", "\r", "\r", "\r", escape, "\x03"]
+      + [" ", " {left}{left}", "\r", "\r", "\r", escape, ctrl_c]
     :answering(form) if form.problem.is_empty() => [
       form.fields.map(field => clear_field + any_answer(edit rng, field)).join("\t") + "\r",
     ]
@@ -519,28 +484,6 @@ fn any_answer(edit rng: random.Rng, field: forms.Field) -> Text {
   }
 }
 
-fn on_disk() -> Document? {
-  Fs.files.get("campus.json").map(bytes => Document.parse(bytes))
-}
-
-// Checks the screen against what a save would write, and returns that.
-fn Editor.checked_screen(self, last_typed: Str = "") -> Document {
-  shown = Document.parse(plan_json.encode(@state.shown()))
-  box_at: Int? = if @state.focus == :boxes { @state.box_at } else { none }
-  notice = if last_typed == "m" and box_at is some(at) {
-    shown.notice_after_m(@state.shape_at, at)
-  } else {
-    none
-  }
-
-  shown.expect_on(@screen, @state.shape_at, box_at, notice)
-  if @state.mode is not :quitting(_) and notice is none {
-    expect @screen.contains("Saved in") == (on_disk() == shown)
-  }
-
-  shown
-}
-
 test "the screen shows the numbers and warnings that get saved, and so does the next run" (
   seed: u64,
 ) {
@@ -551,15 +494,15 @@ test "so does a walk in which m is refused" { walk_and_check_screens(64424509446
 
 fn walk_and_check_screens(seed: u64) {
   _ = after_typing(["12x9\r", "s"])
-  var rng = random.new(seed), editor = opened_on_a_large_screen(), seen = editor.checked_screen()
+  var rng = random.new(seed), editor = Editor.open(large_screen), seen = editor.checked_screen()
   for _ in 0..60 {
     typed = any_apt_keys(edit rng, editor.state.mode)
     editor.press(typed)
     if typed == "s" or editor.session.has_quit() { expect on_disk() == seen }
-    if editor.session.has_quit() { editor = opened_on_a_large_screen() }
+    if editor.session.has_quit() { editor = Editor.open(large_screen) }
 
     shown = editor.checked_screen(typed)
-    if typed is "s" | "q" | "y" | "\x03" { expect shown == seen }
+    if typed is "s" | "q" | "y" | typing.ctrl_c { expect shown == seen }
     expect_rules_hold(editor.state.shown())
     seen = shown
   }
@@ -579,15 +522,7 @@ fn opened_with(all: [MarkedBox], banner: [boxes.Mark?] = [], phone: [boxes.Mark?
       exceptions: Exceptions.of(phone),
     },
   ])
-  Fs.files["campus.json"] = plan_json.encode(current).into_bytes()
-  reopened()
-}
-
-fn reopened() -> Editor {
-  (file, saved) = plan_file.open("campus.json")
-  var editor = Editor { state: App.new(file, saved), session: ui.Session.new((80, 24)) }
-  editor.press("")
-  editor
+  Editor.on(current)
 }
 
 const tower = MarkedBox { name: "Tower", mark: :keep, area: rect(3700, 700, 1100, 1700) }
@@ -646,17 +581,6 @@ test "no name pushes a star out of the boxes in the way" (seed: u64) {
   expect editor.screen.contains("(keep*),") and editor.screen.contains("(keep*).")
 }
 
-fn Editor.crops(self) -> List<Rect?> {
-  @state.plan.outcomes.map(outcome => outcome.framing()?.crop)
-}
-
-// What the list of boxes has after this name.
-fn Editor.listed_as(self, name: Str) -> Text {
-  line =
-    @screen.lines().first_where(each => each.contains(" {name}  ")) else panic("it's not listed")
-  (line.cut_text(" {name}  ").1 else "").trim_suffix("│").trim()
-}
-
 // Phone is shown, and Sign is selected.
 fn with_the_sign_whole_for_the_phone() -> Editor {
   var editor = opened_with([tower, sign])
@@ -676,7 +600,7 @@ test "an exception frees one shape, leaves the other alone, and is saved" {
   expect saved.shapes.map(shape => shape.exceptions)
     == [none, [Exception { box: "Sign", mark: :whole }]]
   expect saved.boxes == [tower, sign]
-  expect reopened().state.plan == editor.state.plan and reopened().screen == editor.screen
+  expect Editor.open().state.plan == editor.state.plan and Editor.open().screen == editor.screen
 }
 
 test "an exception outlasts a new name and another box, and comes back with its own" {
@@ -816,8 +740,6 @@ test "a pin's warnings follow its shape's exceptions, which never move it" {
 // The tower and the sign, which the phone header may show only whole. It's saved.
 fn ready_to_scale() -> Editor { opened_with([tower, sign], phone: [none, :whole]) }
 
-fn Editor.areas(self) -> List<Rect> { @state.plan.boxes.map(box => box.area) }
-
 test "c scales the boxes, the crops are found again, and the plan reopens as it was shown" {
   var editor = ready_to_scale()
   editor.press("c3000x2000\r")
@@ -826,7 +748,7 @@ test "c scales the boxes, the crops are found again, and the plan reopens as it 
   expect editor.screen.contains("3000×2000") and editor.screen.contains("Not yet saved")
 
   editor.press("s")
-  expect reopened().state.plan == editor.state.plan and reopened().screen == editor.screen
+  expect Editor.open().state.plan == editor.state.plan and Editor.open().screen == editor.screen
   editor.press(right)
   expect editor.listed_as("Sign") == "whole*"
 }
@@ -851,8 +773,7 @@ test "scaling keeps the selection, and is one step to undo and redo" {
 test "a pin is scaled up and down, and stays pinned" {
   start = ready_to_scale().state.plan
   pinned = start.with_shape(0, Shape { ..start.shapes[0], pin: rect(2400, 1000, 3000, 1000) })
-  Fs.files["campus.json"] = plan_json.encode(pinned).into_bytes()
-  var editor = reopened()
+  var editor = Editor.on(pinned)
   expect editor.screen.contains("Pinned crop 3000×1000 at 2400,1000.")
   editor.press("c12000x8000\r")
   expect editor.screen.contains("Pinned crop 6000×2000 at 4800,2000.")
@@ -935,32 +856,15 @@ fn four_shapes() -> Plan {
   )
 }
 
-// Saves the plan as p.json, and starts the program on it.
-fn window_on(current: Plan) -> Editor {
-  Fs.files["p.json"] = plan_json.encode(current).into_bytes()
-  another_window()
-}
+fn plan_in_file() -> Plan? { plan_file.open("campus.json").1 }
 
-fn another_window() -> Editor {
-  (file, saved) = plan_file.open("p.json")
-  var editor = Editor { state: App.new(file, saved), session: ui.Session.new((80, 24)) }
-  editor.press("")
-  editor
-}
-
-fn plan_in_file() -> Plan? { plan_file.open("p.json").1 }
-
-// The line above the two lines of hints.
-fn Editor.status(self) -> Text { @screen.lines()[21].trim() }
-
-const ctrl_c = "\x03"
 const add_bins_and_save = "x\rBins\rs"
-const usual_question = "Save p.json before you quit?"
-const question_on_a_change = "Someone else has changed p.json. Save over it before you quit?"
+const usual_question = "Save campus.json before you quit?"
+const question_on_a_change = "Someone else has changed campus.json. Save over it before you quit?"
 const refused_save = "Not saved: someone else has changed the file. Save again to replace it."
 
 test "after a refused save, the question on quitting says that someone else has changed the file" {
-  var a = window_on(four_shapes()), b = another_window()
+  var a = Editor.on(four_shapes()), b = Editor.open()
   b.press(add_bins_and_save)
   a.press("p")
   if each(true, false) {
@@ -982,12 +886,12 @@ test "after a refused save, the question on quitting says that someone else has 
 }
 
 test "a plan that was saved isn't once the file has changed, and asking uses up no refusal" {
-  var a = window_on(four_shapes()), b = another_window()
+  var a = Editor.on(four_shapes()), b = Editor.open()
   b.press(add_bins_and_save)
   a.press("q")
   expect a.status() == question_on_a_change
   a.press(escape)
-  expect a.status() == "Not yet saved in p.json"
+  expect a.status() == "Not yet saved in campus.json"
   a.press(ctrl_c)
   expect a.status() == question_on_a_change
 
@@ -999,8 +903,8 @@ test "a plan that was saved isn't once the file has changed, and asking uses up 
 }
 
 test "quitting asks if the file was deleted, and yes writes it again" {
-  var editor = window_on(four_shapes())
-  _ = Fs.files.swap_remove("p.json")
+  var editor = Editor.on(four_shapes())
+  _ = Fs.files.swap_remove("campus.json")
   editor.press(each("q", ctrl_c, "z{ctrl_c}", "{down}\r{ctrl_c}"))
   expect editor.status() == usual_question and not editor.session.has_quit()
   editor.press("y")
@@ -1008,10 +912,10 @@ test "quitting asks if the file was deleted, and yes writes it again" {
 }
 
 test "quitting doesn't ask if the file was replaced by one with the same contents" {
-  var editor = window_on(four_shapes())
-  contents = copy Fs.files["p.json"]
-  io.remove("p.json")
-  io.save("p.json", contents)
+  var editor = Editor.on(four_shapes())
+  contents = copy Fs.files["campus.json"]
+  io.remove("campus.json")
+  io.save("campus.json", contents)
   editor.press(each("q", ctrl_c))
   expect editor.session.has_quit()
 }
@@ -1043,11 +947,7 @@ fn between(line: Str, before: Str, after: Str) -> Str? {
 test "no file's name pushes the rest of the question on quitting off its line" (seed: u64) {
   var rng = random.new(seed)
   path: Path = "./{any_long_name(edit rng, "plan")}"
-  var editor = Editor {
-    state: App.new(PlanFile.new(path), four_shapes()),
-    session: ui.Session.new((80, 24)),
-  }
-
+  var editor = Editor.new(App.new(PlanFile.new(path), four_shapes()))
   editor.press("q")
   usual = between(editor.status(), "Save ", " before you quit?") else panic("{editor.screen}")
   expect is_fitted(usual, path.display(), editor.status())
@@ -1065,36 +965,40 @@ data Window { editor: Editor, known: List<u8>, last_seen: List<u8>? }
 
 fn Window.open() -> Window {
   Fs.denied = []
-  if not Fs.files.has("p.json") or Fs.files["p.json"].starts_with("theirs") {
-    _ = window_on(four_shapes())
+  if not Fs.files.has("campus.json") or Fs.files["campus.json"].starts_with("theirs") {
+    _ = Editor.on(four_shapes())
   }
 
-  Window { editor: another_window(), known: Fs.files["p.json"], last_seen: Fs.files["p.json"] }
+  Window {
+    editor: Editor.open(),
+    known: Fs.files["campus.json"],
+    last_seen: Fs.files["campus.json"],
+  }
 }
 
 // Presses a key that saves, and returns whether the save should have worked.
 fn Window.save_by(edit self, key: Str) -> Bool {
-  before = copy Fs.files.get("p.json")
+  before = copy Fs.files.get("campus.json")
   mine = plan_json.encode(@editor.state.plan).into_bytes()
   @editor.press(key)
   is_unseen = before is not none and before != @last_seen and before != mine
   if Fs.denied.is_empty() and not is_unseen {
-    expect Fs.files["p.json"] == mine
+    expect Fs.files["campus.json"] == mine
     (@known, @last_seen) = (mine, mine)
     return true
   }
 
-  expect Fs.files.get("p.json") == before and @editor.screen.contains("Not saved: ")
+  expect Fs.files.get("campus.json") == before and @editor.screen.contains("Not saved: ")
   if Fs.denied.is_empty() { @last_seen = before }
   false
 }
 
 fn Window.try_to_quit(edit self, key: Str, answer: Str) {
-  before = copy Fs.files.get("p.json")
+  before = copy Fs.files.get("campus.json")
   readable: List<u8>? = if Fs.denied.is_empty() { before } else { none }
   seemed_saved = @editor.screen.contains("Saved in")
   @editor.press(key)
-  expect Fs.files.get("p.json") == before
+  expect Fs.files.get("campus.json") == before
   expect @editor.session.has_quit() == (seemed_saved and readable == @known)
   if @editor.session.has_quit() {
     expect plan_in_file() == @editor.state.plan
@@ -1108,7 +1012,7 @@ fn Window.try_to_quit(edit self, key: Str, answer: Str) {
     expect @editor.session.has_quit() == is_saved
   } else {
     @editor.press(answer)
-    expect @editor.session.has_quit() == (answer == "n") and Fs.files.get("p.json") == before
+    expect @editor.session.has_quit() == (answer == "n") and Fs.files.get("campus.json") == before
     expect not @editor.screen.contains("Saved in")
   }
 }
@@ -1116,15 +1020,15 @@ fn Window.try_to_quit(edit self, key: Str, answer: Str) {
 test "whatever three windows and others do to a file, no work is dropped or replaced unasked" (
   seed: u64,
 ) {
-  _ = window_on(four_shapes())
+  _ = Editor.on(four_shapes())
   var rng = random.new(seed), windows = List.filled_by(3, _ => Window.open())
   for step in 0..30 {
     edit window = windows[rng.below(3)]
     match rng.below(12) {
-      0 => _ = Fs.files.swap_remove("p.json")
-      1 => Fs.files["p.json"] = "theirs {step}".into_bytes()
-      2 => Fs.files["p.json"] = window.known
-      3 => Fs.denied = if rng.below(2) == 0 { ["p.json"] } else { [] }
+      0 => _ = Fs.files.swap_remove("campus.json")
+      1 => Fs.files["campus.json"] = "theirs {step}".into_bytes()
+      2 => Fs.files["campus.json"] = window.known
+      3 => Fs.denied = if rng.below(2) == 0 { ["campus.json"] } else { [] }
       4 | 5 => window.editor.press(["p", "{right}p", "u"][rng.below(3)])
       6 | 7 => _ = window.save_by("s")
       else => window.try_to_quit(["q", ctrl_c][rng.below(2)], ["y", "y", "n", escape][rng.below(4)])
@@ -1144,7 +1048,7 @@ fn proof_with_tower() -> Plan {
 }
 
 test "c takes a proof to its original" {
-  var editor = window_on(proof_with_tower())
+  var editor = Editor.on(proof_with_tower())
   editor.press("c6000x4000\r")
   expect editor.areas() == [rect(3697, 696, 1108, 1706)]
   expect editor.crops() == [rect(2000, 0, 4000, 4000)]
@@ -1160,28 +1064,22 @@ test "c takes a proof to just the sizes that it could have been made from" {
     (6000, 4008, false),
     (4000, 6000, false),
   )
-  var editor = window_on(proof_with_tower())
+  var editor = Editor.on(proof_with_tower())
   editor.press("c{width}x{height}\r")
   expect (editor.state.plan.photo == Dimensions { width, height }) == is_accepted
   expect editor.screen.contains("That isn't the same picture") == not is_accepted
 }
 
 test "c goes to a rounded copy and straight back" {
-  var editor = window_on(four_shapes())
+  var editor = Editor.on(four_shapes())
   for (width, height) in [(2560, 1706), (6000, 4000)] {
     editor.press("c{width}x{height}\r")
     expect editor.state.plan.photo == Dimensions { width, height }
   }
 }
 
-// The title of the shapes' panel.
-fn Editor.heading(self) -> Text {
-  line = @screen.lines().first_where(each => each.starts_with("╭ Shapes")) else panic("it has none")
-  line.trim_prefix("╭ ").trim_suffix("╮").replace("─", "").trim()
-}
-
 test "the heading names a shape that's out of view and has no crop, or a pin that breaks a box" {
-  var editor = window_on(four_shapes())
+  var editor = Editor.on(four_shapes())
   expect editor.heading() == "Shapes 1–3 of 4, trouble in Phone"
   editor.press("aStory\t1:2\r")
   expect editor.heading() == "Shapes 3–5 of 5"
@@ -1208,18 +1106,18 @@ test "a pin that its shape's exception allows isn't trouble, and nor is no room 
     exceptions: Exceptions.of([none, :whole]),
   }
 
-  expect window_on(four_shapes().with_shape(3, phone)).heading() == "Shapes 1–3 of 4"
+  expect Editor.on(four_shapes().with_shape(3, phone)).heading() == "Shapes 1–3 of 4"
 }
 
 test "a form, which covers the heading, doesn't hide the trouble" {
-  var editor = window_on(four_shapes())
+  var editor = Editor.on(four_shapes())
   editor.press(each("e", "z", "{right}{right}a\r"))
   expect editor.screen.lines().get(23) == "trouble in Phone"
 }
 
 test "nor does a form that's as tall as the screen" {
   tall = four_shapes().with_box(0, MarkedBox { ..tower, name: "Tower\n".repeat(30) })
-  var editor = window_on(tall)
+  var editor = Editor.on(tall)
   editor.press("z600x400\r")
   expect editor.screen.lines()[0].contains("How large is the photograph?")
   expect editor.screen.lines().get(23) == "trouble in Phone"
@@ -1258,7 +1156,7 @@ fn expect_trouble(words: Str, names: [Text], line: Str) {
 test "at 80×24 or more, whatever is pressed, every shape in trouble is in view or pointed out" (
   seed: u64,
 ) {
-  var rng = random.new(seed), editor = window_on(any_plan_of_many_shapes(edit rng))
+  var rng = random.new(seed), editor = Editor.on(any_plan_of_many_shapes(edit rng))
   editor.session.resize((80 + rng.below(2) * rng.below(60), 24 + rng.below(2) * rng.below(20)))
   editor.press("")
   for _ in 0..25 {
@@ -1282,7 +1180,7 @@ test "at 80×24 or more, whatever is pressed, every shape in trouble is in view 
 }
 
 test "m says what it did to a box that the shown shape has an exception for, until the next key" {
-  var editor = window_on(four_shapes())
+  var editor = Editor.on(four_shapes())
   editor.press("{right.repeat(3)}{down}{down}o")
   for mark in ["leave out", "whole"] {
     editor.press("m")
@@ -1306,7 +1204,7 @@ test "whatever the marks and the names, m shows the box's new mark on one line" 
   mark = model.own_mark_for(drawn_mark, exception)
   box = MarkedBox { ..sign, name: any_long_name(edit rng, "Sign"), mark }
   phone = shape_of(any_long_name(edit rng, "Phone"), 9, 16)
-  var editor = window_on(
+  var editor = Editor.on(
     Plan.new(
       four_shapes().photo,
       [box],
