@@ -10,6 +10,9 @@ import ../plan_json
 import ../screen_model { Document }
 import ../view
 
+// It has room for every word.
+pub const large_screen: (Size, Size) = (160, 50)
+
 pub data Editor { state: App, session: ui.Session, screen: Text = "" }
 
 pub fn Editor.new(take state: App, size: (Size, Size) = (80, 24)) -> Editor {
