@@ -1,24 +1,7 @@
 // These draw small photographs at two columns and one row to a pixel, so that nothing is rounded.
 import random
 import ./model { rect }
-import ./plan { Plan }
-import ./shapes { Shape }
-
-fn any_plan(edit rng: random.Rng) -> Plan {
-  photo = model.any_photo(edit rng)
-  (ratio, marked) = (model.any_ratio(edit rng), model.any_boxes(edit rng, photo))
-  crops = model.working_crops(photo, ratio, [])
-  pin = crops.get(rng.below(2 * crops.size + 1))
-  Plan.new(photo, List.filled_by(marked.size, at => MarkedBox { ..marked[at], name: "{at}" }), [
-    Shape {
-      name: "Tile",
-      ratio,
-      headline: model.any_share(edit rng),
-      pin,
-      exceptions: model.any_exceptions(edit rng, marked),
-    },
-  ])
-}
+import ./samples { any_plan }
 
 fn has_pixel(area: Rect?, x: Int, y: Int) -> Bool {
   area is some(known) and model.pixels_shown(rect(x, y, 1, 1), known) == 1
@@ -44,7 +27,7 @@ fn is_headline(cells: Str) -> Bool {
 
 test "the stand-in outlines each box, and shades just what the crop leaves out" (seed: u64) {
   var rng = random.new(seed)
-  current = any_plan(edit rng)
+  current = any_plan(edit rng, shape_count: 1)
   framing = current.outcomes[0].framing()
   var frame = Frame.new((2 * current.photo.width + 2, current.photo.height + 2))
   draw_photo(edit frame, current.photo, current.boxes_for(0), current.outcomes[0], none)
@@ -64,7 +47,7 @@ test "the stand-in outlines each box, and shades just what the crop leaves out" 
 
 test "a preview has just the pixels of its crop" (seed: u64) {
   var rng = random.new(seed)
-  current = any_plan(edit rng)
+  current = any_plan(edit rng, shape_count: 1)
   Framing { crop, headline } = current.outcomes[0].framing() else return
   var frame = Frame.new((2 * crop.width, crop.height))
   draw_preview(edit frame, Framing { crop, headline }, current.boxes_for(0))

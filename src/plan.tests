@@ -1,6 +1,7 @@
 import random
 import ./exceptions { Exceptions }
 import ./model { box, rect }
+import ./samples { any_plan }
 
 fn campus() -> Plan { Plan.starter(Dimensions { width: 6000, height: 4000 }) }
 
@@ -91,27 +92,10 @@ test "boxes that touched may overlap in a copy, and are then in the way" {
   expect plan.scaled_to(Dimensions { width: 3000, height: 2000 }).outcomes[1] is :blocked(_)
 }
 
-// A small plan, about half of whose shapes are pinned.
-fn any_plan(edit rng: random.Rng) -> Plan {
-  photo = model.any_photo(edit rng)
-  var boxes = model.any_boxes(edit rng, photo)
-  for at in 0..boxes.size { boxes[at].name = "Box {at}" }
-  Plan.new(photo, boxes, List.filled_by(rng.below(4), at => {
-    ratio = model.any_ratio(edit rng)
-    crops = model.working_crops(photo, ratio, [])
-    Shape {
-      name: "Shape {at}",
-      ratio,
-      headline: model.any_share(edit rng),
-      pin: crops.get(rng.below(2 * crops.size + 1)),
-      exceptions: model.any_exceptions(edit rng, boxes),
-    }
-  }))
-}
-
 test "scaling to any small size agrees with the model" (seed: u64) {
   var rng = random.new(seed)
-  plan = any_plan(edit rng)
+  shape_count = rng.below(4)
+  plan = any_plan(edit rng, shape_count)
   expect plan.scaled_to(plan.photo) == plan
 
   for _ in 0..10 {

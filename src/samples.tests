@@ -1,4 +1,5 @@
 // Boxes and plans that several modules' tests start from.
+import random
 import ./boxes { Mark, MarkedBox }
 import ./exceptions { Exceptions }
 import ./geometry { Dimensions, Ratio }
@@ -41,4 +42,23 @@ pub fn four_shapes() -> Plan {
       shape_of("Phone", 9, 16),
     ],
   )
+}
+
+// A plan of a small photograph, in which about one shape in `pin_odds` is pinned. Each box's name
+// is one digit, so that its label hides little of its outline.
+pub fn any_plan(edit rng: random.Rng, shape_count: Size, pin_odds: Size = 2) -> Plan {
+  photo = model.any_photo(edit rng)
+  var all = model.any_boxes(edit rng, photo)
+  for at in 0..all.size { all[at].name = "{at}" }
+  Plan.new(photo, all, List.filled_by(shape_count, at => {
+    ratio = model.any_ratio(edit rng)
+    crops = model.working_crops(photo, ratio, [])
+    Shape {
+      name: "Card {at}",
+      ratio,
+      headline: model.any_share(edit rng),
+      pin: crops.get(rng.below(pin_odds * crops.size + 1)),
+      exceptions: model.any_exceptions(edit rng, all),
+    }
+  }))
 }

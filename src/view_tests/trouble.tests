@@ -7,7 +7,7 @@ import ../headline { Share }
 import ../model { rect }
 import ../plan { Plan }
 import ../plan_json
-import ../samples { four_shapes, shape_of, tower }
+import ../samples { any_plan, four_shapes, shape_of, tower }
 import ../screen_model { Document }
 import ../shapes { Shape }
 import ../typing { down, left, right }
@@ -17,22 +17,12 @@ import ./random_keys { any_apt_keys }
 
 with Fs, Disk, FileInfo, FileControl = FakeDisk.new()
 
-// A small photograph with up to a dozen shapes, whose names may be long, and some of them pinned.
-fn any_plan_of_many_shapes(edit rng: random.Rng) -> Plan {
-  photo = model.any_photo(edit rng)
-  var all = model.any_boxes(edit rng, photo)
-  for at in 0..all.size { all[at].name = any_long_name(edit rng, "Box {at}") }
-  Plan.new(photo, all, List.filled_by(1 + rng.below(12), at => {
-    ratio = model.any_ratio(edit rng)
-    crops = model.working_crops(photo, ratio, [])
-    Shape {
-      name: any_long_name(edit rng, "Card {at}"),
-      ratio,
-      headline: model.any_share(edit rng),
-      pin: crops.get(rng.below(3 * crops.size + 1)),
-      exceptions: model.any_exceptions(edit rng, all),
-    }
-  }))
+fn with_long_names(edit rng: random.Rng, current: Plan) -> Plan {
+  Plan.new(
+    current.photo,
+    current.boxes.map(box => MarkedBox { ..box, name: any_long_name(edit rng, "Box {box.name}") }),
+    current.shapes.map(shape => Shape { ..shape, name: any_long_name(edit rng, shape.name) }),
+  )
 }
 
 // Checks that a line ends by naming the first of these shapes and counting the rest, if there are
@@ -95,7 +85,10 @@ test "a form that's as tall as the screen doesn't hide the trouble" {
 test "at 80×24 or more, whatever is pressed, every shape in trouble is in view or pointed out" (
   seed: u64,
 ) {
-  var rng = random.new(seed), editor = Editor.on(any_plan_of_many_shapes(edit rng))
+  var rng = random.new(seed)
+  shape_count = 1 + rng.below(12)
+  start = any_plan(edit rng, shape_count, pin_odds: 3)
+  var editor = Editor.on(with_long_names(edit rng, start))
   editor.session.resize((80 + rng.below(2) * rng.below(60), 24 + rng.below(2) * rng.below(20)))
   editor.press("")
   for _ in 0..25 {

@@ -60,10 +60,11 @@ fn expect_rules_hold(current: Plan) {
   }
 }
 
-fn walk_and_check_screens(seed: u64) {
+// Returns every screen that the walk checked.
+fn walk_and_check_screens(seed: u64) -> List<Text> {
   _ = after_typing(["12x9\r", "s"])
   var rng = random.new(seed), editor = Editor.open(large_screen), seen = editor.checked_screen()
-  for _ in 0..60 {
+  List.filled_by(60, _ => {
     typed = any_apt_keys(edit rng, editor.state.mode)
     editor.press(typed)
     if typed == "s" or editor.session.has_quit() { expect on_disk() == seen }
@@ -73,7 +74,8 @@ fn walk_and_check_screens(seed: u64) {
     if ["s", "q", "y", ctrl_c].has(typed) { expect shown == seen }
     expect_rules_hold(editor.state.shown())
     seen = shown
-  }
+    copy editor.screen
+  })
 }
 
 test "the rules hold whatever is pressed, on a screen of any size" (
@@ -92,7 +94,12 @@ test "the rules hold whatever is pressed, on a screen of any size" (
 test "the screen shows the numbers and warnings that get saved, and so does the next run" (
   seed: u64,
 ) {
-  walk_and_check_screens(seed)
+  _ = walk_and_check_screens(seed)
 }
 
-test "so does a walk in which m is refused" { walk_and_check_screens(64424509446) }
+test "the screen shows the numbers and warnings that get saved in a walk where m is refused" {
+  // Few walks trim a box and then press m on it, so this keeps one that does.
+  seed_that_refuses_m: u64 = 64424509446
+  screens = walk_and_check_screens(seed_that_refuses_m)
+  expect screens.any(screen => screen.contains("own mark has to be keep"))
+}
