@@ -8,7 +8,7 @@ import unix { FakeTerminal }
 import extra/tui
 import ./geometry
 import ./plan { Plan }
-import ./typing { clear_field, ctrl_c, down, escape }
+import ./typing { alt, clear_field, ctrl_c, down, escape }
 
 with Env = FakeEnv { vars: Map(), arguments: ["campus.json"] },
   Fs, Disk, FileInfo, FileControl = FakeDisk.new(),
@@ -162,9 +162,25 @@ test "no control character in an unknown member's name reaches the terminal" {
   expect not message.char_list().any(each => each.is_unsafe_to_print())
 }
 
+test "an unknown member's name is cut short after 100 bytes" {
+  expect refusal_of("\"{"n".repeat(150)}\": 1", 'A').contains("\"{"n".repeat(100)}...\": ")
+}
+
+test "it takes just one file" {
+  Env.arguments = each([], ["a.json", "b.json"])
+  expect run_typing("") == 2
+}
+
 test "Ctrl-C isn't a success, and asks once about unsaved work" {
   expect run_typing(ctrl_c) == 130
   expect run_typing("640x480\rz{ctrl_c}{ctrl_c}") == 130 and Stdout.out.contains("before you quit?")
+}
+
+test "Ctrl-C doesn't ask about what's typed in a form" {
+  _ = run_typing("640x480\rsq")
+  saved = copy Fs.files["campus.json"]
+  expect run_typing("eabc{ctrl_c}") == 130 and not Stdout.out.contains("before you quit?")
+  expect Fs.files["campus.json"] == saved
 }
 
 test "Ctrl-C asks about a crop that's being placed, and yes saves it" {
@@ -185,8 +201,6 @@ test "it says so if there's no terminal" {
   Terminal.attached = false
   expect run_typing("") == 1 and Log.lines.any(line => line.contains("can't use the terminal"))
 }
-
-fn alt(key: Str) -> Text { "\x1b{key}" }
 
 // Types a group of keys each second, and returns the screen that each group leaves.
 fn screens_after(groups: [Str]) -> List<tui.Frame> {

@@ -1,8 +1,11 @@
 // Drawing, naming, moving and marking boxes, and the ones that are in the way.
 import system { FakeDisk }
+import ../boxes { MarkedBox }
 import ../model { rect }
+import ../plan { Plan }
+import ../samples { four_shapes }
 import ../typing { clear_field, down, escape, left, right, up }
-import ./editor { after_typing, on_disk }
+import ./editor { Editor, after_typing, on_disk }
 
 with Fs, Disk, FileInfo, FileControl = FakeDisk.new()
 
@@ -55,6 +58,15 @@ test "f goes round the three steps" {
     editor.press("f")
     expect editor.screen.contains("move by {step} px")
   }
+}
+
+test "the step outlasts a placement, and resizing doesn't" {
+  var editor = Editor.on(four_shapes())
+  editor.press("kf ")
+  expect editor.screen.contains("resize by 10 px")
+  editor.press(escape)
+  editor.press("\r")
+  expect editor.screen.contains("move by 10 px")
 }
 
 test "Esc drops a new box, and puts back one that was being moved" {
@@ -119,4 +131,19 @@ test "the photograph stays in view however many boxes are in the way" {
   editor = after_typing(["6000x4000\r", "k\r\r", "x\r\r".repeat(60)])
   expect editor.screen.contains("In the way: Box 1 (keep), Box 2 (leave out)")
   expect editor.screen.contains("6000×4000") and editor.screen.contains("of 61")
+}
+
+test "a long list of boxes scrolls to keep the selected one in its middle, and stops at its ends" {
+  all = List.filled_by(15, at => MarkedBox {
+    name: "B{at + 1}",
+    mark: :whole,
+    area: rect((at + 1) * 100, 0, 50, 50),
+  })
+
+  var editor = Editor.on(Plan.new(four_shapes().photo, all, four_shapes().shapes))
+  expect editor.screen.contains("Boxes 1–11 of 15")
+  editor.press(down.repeat(8))
+  expect editor.screen.contains("Boxes 3–13 of 15") and editor.status().starts_with("B8 ")
+  editor.press(down.repeat(10))
+  expect editor.screen.contains("Boxes 5–15 of 15") and editor.status().starts_with("B15 ")
 }

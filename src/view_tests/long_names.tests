@@ -11,7 +11,7 @@ import ../plan_file { PlanFile }
 import ../report
 import ../samples { four_shapes, shape_of, sign, tower, two_shapes }
 import ../shapes { Shape }
-import ../typing { down, escape, left, right }
+import ../typing { alt, down, escape, left, right }
 import ./editor { Editor, after_typing }
 import ./names { any_long_name, between, is_fitted }
 
@@ -23,6 +23,15 @@ fn any_area(edit rng: random.Rng) -> Rect {
   rect(rng.below(limit), rng.below(limit), 1 + rng.below(limit), 1 + rng.below(limit))
 }
 
+// These boxes, for one 9:16 shape with this name and these exceptions.
+fn phone_alone(name: Str, all: [MarkedBox], exceptions: [Mark?]) -> Plan {
+  phone = Shape { ..shape_of(name, 9, 16), exceptions: Exceptions.of(exceptions) }
+  Plan.new(four_shapes().photo, all, [phone])
+}
+
+// The four rows above the status line.
+fn sentence_rows(editor: Editor) -> List<Text> { editor.screen.lines()[17..21].map(row => "{row}") }
+
 test "a long name doesn't hide where its box is" {
   editor = after_typing(["6000x4000\r", "x\rRecycling bins\r", "\r", left])
   expect editor.screen.contains("(leave out) is 1000×1000 at 2400,1500.")
@@ -31,6 +40,35 @@ test "a long name doesn't hide where its box is" {
 test "a long name doesn't hide that its shape's pin breaks a box" {
   editor = after_typing(["6000x4000\r", "aFacebook link card\t1200x630\r", "p", "x\r\r", left])
   expect editor.screen.contains("1200:630 pinned!")
+}
+
+test "what m says under an exception outlasts Alt, and is fitted again to a wider terminal" {
+  box = MarkedBox { ..sign, name: "The sign at the north gate of the campus" }
+  shape = "Phone header for the admissions page"
+  var editor = Editor.on(phone_alone(shape, [tower, box], [none, :whole]))
+  for keys in ["{down}{down}m", alt("d")] {
+    editor.press(keys)
+    expect editor.status()
+      == "The sign at …'s own mark is now leave out. Phone header… still has it as whole*."
+  }
+
+  editor.session.resize((140, 24))
+  editor.press("")
+  expect editor.status()
+    == "{box.name}'s own mark is now leave out. {shape} still has it as whole*."
+}
+
+test "the names of the boxes in the way are cut short only if one of them has a star" {
+  named = [
+    MarkedBox { ..tower, name: "T".repeat(200) },
+    MarkedBox { ..sign, name: "S".repeat(200) },
+  ]
+  plain = sentence_rows(Editor.on(phone_alone("Phone", named, [])))
+  expect plain.join("").contains("{"T".repeat(200)} (keep),") and plain[3].ends_with("S…")
+
+  starred = sentence_rows(Editor.on(phone_alone("Phone", named, [none, :keep]))).join("")
+  expect starred.contains("{"T".repeat(99)}… (keep),") and starred.count("T") == 99
+  expect starred.ends_with("{"S".repeat(99)}… (keep*).") and starred.count("S") == 99
 }
 
 test "no name pushes a number, a mark, a star or a warning off a screen of 80 columns or more" (
@@ -113,29 +151,22 @@ test "whatever the marks and the names, m shows the box's new mark on one line" 
   var rng = random.new(seed)
   mark = model.own_mark_for(drawn_mark, exception)
   box = MarkedBox { ..sign, name: any_long_name(edit rng, "Sign"), mark }
-  phone = shape_of(any_long_name(edit rng, "Phone"), 9, 16)
-  var editor = Editor.on(
-    Plan.new(
-      four_shapes().photo,
-      [box],
-      [Shape { ..phone, exceptions: Exceptions.of([exception]) }],
-    )
-  )
-
+  phone = any_long_name(edit rng, "Phone")
+  var editor = Editor.on(phone_alone(phone, [box], [exception]))
   editor.press("{down}m")
   (own, status) = (editor.state.plan.boxes[0].mark, editor.status())
   expect (own == mark) == (exception == :trim)
   match exception {
     none => expect status.contains(" ({own.title}) is ")
     some(:trim) => {
-      expect editor.state.warning.starts_with("The shape {phone.name} trims {box.name}, so ")
+      expect editor.state.warning.starts_with("The shape {phone} trims {box.name}, so ")
       expect editor.screen.contains("\nThe shape") and not editor.screen.contains("mark is now")
     }
     some(shown) => {
       (box_name, some(rest)) =
         status.cut_text("'s own mark is now {own.title}. ") else panic("{status}")
       shape_name = rest.strip_suffix(" still has it as {shown.title}*.") else panic("{status}")
-      expect is_fitted(box_name, box.name, status) and is_fitted(shape_name, phone.name, status)
+      expect is_fitted(box_name, box.name, status) and is_fitted(shape_name, phone, status)
     }
   }
 }

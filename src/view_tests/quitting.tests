@@ -2,6 +2,7 @@
 import io
 import random
 import system { FakeDisk }
+import ../app { App }
 import ../plan { Plan }
 import ../plan_file
 import ../plan_json
@@ -88,6 +89,19 @@ test "the screen says whether what it shows is saved" {
   }
 }
 
+test "a save into a folder that isn't there fails until the folder is made" {
+  (file, saved) = plan_file.open("new/p.json")
+  var editor = Editor.new(App.new(file, saved))
+  editor.press("640x480\rs")
+  expect editor.status() == "Not saved: new/p.json: no such file or folder"
+
+  io.make_folders("new")
+  editor.press("s")
+  expect editor.status() == "Saved in new/p.json"
+  editor.press("q")
+  expect editor.session.has_quit()
+}
+
 test "Ctrl-C doesn't drop a box that's being placed, and one undo does" {
   var editor = after_typing(["6000x4000\r", "s", "k", left, ctrl_c, escape])
   expect editor.screen.contains("Box 1 (keep) is 1000×1000 at 2400,1500.")
@@ -117,6 +131,21 @@ test "quitting asks if the file was deleted, and yes writes it again" {
   expect editor.status() == usual_question and not editor.session.has_quit()
   editor.press("y")
   expect editor.session.has_quit() and plan_in_file() == four_shapes()
+}
+
+test "a deleted file is noticed only on quitting, and putting it back doesn't make the plan saved" {
+  var editor = Editor.on(four_shapes())
+  contents = copy Fs.files["campus.json"]
+  io.remove("campus.json")
+  editor.press(right)
+  expect editor.status() == "Saved in campus.json"
+
+  editor.press("q{escape}")
+  io.save("campus.json", contents)
+  editor.press("q")
+  expect editor.status() == usual_question
+  editor.press("y")
+  expect editor.session.has_quit()
 }
 
 test "quitting doesn't ask if the file was replaced by one with the same contents" {

@@ -1,8 +1,9 @@
-// Undo and redo.
+// Deleting, undoing and redoing.
 import system { FakeDisk }
 import ../plan { Plan }
-import ../typing { left, up }
-import ./editor { after_typing }
+import ../samples { four_shapes, tower }
+import ../typing { delete, down, left, up }
+import ./editor { Editor, after_typing }
 
 with Fs, Disk, FileInfo, FileControl = FakeDisk.new()
 
@@ -31,6 +32,22 @@ test "each change is undone and redone in one step" {
 
   editor.press("r".repeat(plans.size + 1))
   expect editor.state.plan == last
+}
+
+test "Delete moves the selection to what's left, and undoing every deletion leaves the plan saved" {
+  var editor = Editor.on(four_shapes())
+  editor.press("{down}{down}{delete}")
+  expect editor.state.plan.boxes == [tower] and editor.status().starts_with("Tower (keep) is ")
+
+  editor.press(delete)
+  expect editor.state.plan.boxes.is_empty() and editor.state.focus == :shapes
+  expect editor.screen.contains("Suggested crop 6000×2000 at 0,1000.")
+
+  editor.press(delete)
+  expect editor.state.plan.shapes.map(shape => shape.name) == ["Tile", "Wide", "Phone"]
+
+  editor.press("uuu")
+  expect editor.status() == "Saved in campus.json"
 }
 
 test "a change after an undo leaves nothing to redo" {
