@@ -10,7 +10,8 @@ pub type PlanFile {
   contents: List<u8>? = none,
   // What it held when a save was last refused, if one has been since then.
   refused: List<u8>? = none,
-  // What failed saves have tried to write since the later of those. Any of them may have got there.
+  // What saves have begun to write since the later of those. One that failed may still have got
+  // there.
   attempts: List<List<u8>> = [],
   // The plan whose coordinates it holds.
   saved: Plan? = none,
@@ -20,6 +21,9 @@ pub type PlanFile {
 pub data Unreadable { reason: Text }
 
 pub type SaveFailure = changed_elsewhere | failed(Text)
+
+// What a save found in the file, and refused to replace.
+data UnseenChange { found: List<u8> }
 
 // A file that isn't there yet.
 pub fn PlanFile.new(path: Path) -> PlanFile { PlanFile { path } }
@@ -86,6 +90,16 @@ pub spec fn PlanFile.was_seen_to_hold(self, current: Plan) -> Bool {
     or any PlanFile.save(_, written) returned _ { written == current }
 }
 
+// Whether someone else has put `found` in the file since it held `known`.
+fn PlanFile.is_someone_elses(self, found: [u8], known: List<u8>?) -> Bool {
+  found != known and not @attempts.has(found)
+}
+
+// Whether replacing `found` with `written` would lose a change that no save was refused for yet.
+fn PlanFile.would_lose_unseen_change(self, found: [u8], written: [u8]) -> Bool {
+  found != written and @is_someone_elses(found, known: @refused else @contents)
+}
+
 // Reads the file again, and returns whether someone else has changed it. Unless it's just as it was
 // opened or last saved, no plan counts as saved any more.
 pub fn PlanFile.look_again(edit self) -> Bool {
@@ -107,7 +121,9 @@ pub fn PlanFile.look_again(edit self) -> Bool {
 
   found = read_if_regular(@path)
   if found != @contents { @saved = none }
-  found is some(bytes) and found != @contents and not @attempts.has(bytes)
+
+  // A change that a save was refused for is still someone else's, so `refused` has no say here.
+  found is some(bytes) and @is_someone_elses(bytes, known: @contents)
 }
 
 // Returns none if it can't be read. A pipe isn't tried, since that could wait forever.
@@ -141,30 +157,23 @@ fn PlanFile.replace_with(edit self, written: [u8]) {
   claim if succeeds { io.update returned _ }
   claim @path == old @path and @saved is none
 
-  var found: List<u8>? = none, may_have_written = false
-  io.update(@path, on_disk => {
+  io.update(copy @path, on_disk => {
     claim if succeeds { result == written }
 
-    found = on_disk.map(bytes => copy bytes)
-    if found is some(bytes)
-        and found != (@refused else @contents)
-        and bytes != written
-        and not @attempts.has(bytes) {
-      fail SaveFailure.changed_elsewhere
+    if on_disk is some(found) and @would_lose_unseen_change(found, written) {
+      fail UnseenChange { found: copy found }
     }
 
-    may_have_written = true
+    // From here on the file may get these bytes, even if the save goes on to fail.
+    @attempts.push_unique(copy written)
     copy written
   }) catch e {
     match e {
-      SaveFailure(failure) => {
-        (@refused, @attempts) = (found, [])
-        fail failure
+      UnseenChange(change) => {
+        (@refused, @attempts) = (change.found, [])
+        fail SaveFailure.changed_elsewhere
       }
-      io.Error(error) => {
-        if may_have_written { @attempts.push_unique(copy written) }
-        fail SaveFailure.failed("{error.unquoted()}")
-      }
+      io.Error(error) => fail SaveFailure.failed("{error.unquoted()}")
     }
   }
 }
