@@ -1,6 +1,7 @@
 // The file that a plan is opened from and saved to.
 import io
 import json
+import ./json_errors
 import ./plan { Misfit, Plan }
 import ./plan_json { is_record_of }
 
@@ -54,7 +55,7 @@ pub fn open(path: Path) -> (PlanFile, Plan?) {
 
   decoded = plan_json.decode(contents) catch e {
     reason = match e {
-      json.Error(problem) => explained(problem, contents)
+      json.Error(problem) => json_errors.explain(problem, contents)
       Misfit(misfit) => misfit.message()
     }
 
@@ -63,21 +64,6 @@ pub fn open(path: Path) -> (PlanFile, Plan?) {
 
   saved: Plan? = if decoded.is_up_to_date { decoded.plan } else { none }
   (PlanFile { path, contents, saved }, decoded.plan)
-}
-
-// An error's own text is meant for logs, so it hides any name that only the file has.
-fn explained(problem: json.Error, contents: [u8]) -> Text {
-  // An empty path stands for the whole file, unless that has a member whose name is empty.
-  if problem.path.is_empty() and not has_nameless_member(contents) { return "{problem}" }
-
-  // The path has a name as the file spells it, which may be with needless escapes.
-  spelled = "\"{problem.path}\""
-  "{json.unquote(spelled).map(path => json.quote(path)) else spelled}: {problem.reason}"
-}
-
-fn has_nameless_member(contents: [u8]) -> Bool {
-  document = json.parse(contents) catch _ { return false }
-  document.root().get("") is not none
 }
 
 pub fn PlanFile.name(self) -> Text { @path.display() }
