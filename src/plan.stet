@@ -1,5 +1,7 @@
 // A photograph's size, its boxes and its shapes, with the outcome for each shape. A plan never
 // changes. An edit makes a new one through `Plan.new`, so an outcome can't be out of date.
+part proofs/plan_terms, proofs/plan_harms
+
 import ./blockers { works_except }
 import ./boxes { MarkedBox, works }
 import ./exceptions { Exceptions }
@@ -21,127 +23,6 @@ pub type Plan {
   claim fit_together(@photo, @boxes, @shapes)
   // The outcomes depend on nothing else, so the same parts always make the same plan.
   claim every at in 0..@shapes.size { @outcomes[at] == @shapes[at].outcome(@photo, @boxes) }
-
-// Whether these parts make a plan.
-pub spec fn fit_together(photo: Dimensions, boxes: [MarkedBox], shapes: [Shape]) -> Bool {
-  are_usable(boxes.map(box => box.name))
-    and are_usable(shapes.map(shape => shape.name))
-    and (every box in boxes { photo.bounds().contains(box.area) and box.mark != :trim })
-    and (every shape in shapes { are_allowed(shape.exceptions, boxes) })
-    and every shape in shapes {
-      if shape.pin is some(crop) { photo.bounds().contains(crop) and shape.ratio.matches(crop) }
-    }
-}
-
-// Each exception has a box, and only a box to keep is trimmed.
-spec fn are_allowed(exceptions: Exceptions, boxes: [MarkedBox]) -> Bool {
-  exceptions.end() <= boxes.size and every at, box in boxes {
-    if exceptions.get(at) == :trim { box.mark == :keep }
-  }
-}
-
-// No name is blank, and none is used twice.
-spec fn are_usable(names: [Text]) -> Bool {
-  every at, name in names {
-    not name.is_blank() and every earlier in 0..at { names[earlier] != name }
-  }
-}
-
-pub spec fn Plan.is_made_of(self, photo: Dimensions, boxes: [MarkedBox], shapes: [Shape]) -> Bool {
-  @photo == photo and @boxes == boxes and @shapes == shapes
-}
-
-// Every shape is still there, with the pin that it had or with none, and a new shape has none.
-pub spec fn Plan.keeps_pins_of(self, earlier: Plan) -> Bool {
-  @shapes.size >= earlier.shapes.size
-    and every at, shape in @shapes { shape.pin == earlier.shapes.get(at)?.pin }
-}
-
-// The same for its exceptions.
-pub spec fn Plan.keeps_exceptions_of(self, earlier: Plan) -> Bool {
-  @shapes.size >= earlier.shapes.size and every at, shape in @shapes {
-    if at < earlier.shapes.size {
-      shape.exceptions == earlier.shapes[at].exceptions
-    } else {
-      shape.exceptions.is_empty()
-    }
-  }
-}
-
-// Whether this box is gone, with its exceptions, and all else is as it was.
-pub spec fn Plan.lacks_only_box(self, earlier: Plan, gone: Int) -> Bool {
-  0 <= gone < earlier.boxes.size
-    and @photo == earlier.photo
-    and @boxes == earlier.boxes.without(gone)
-    and @shapes.size == earlier.shapes.size
-    and every at, shape in earlier.shapes {
-      @shapes[at] == Shape { ..shape, exceptions: @shapes[at].exceptions }
-        and every box_at in 0..@boxes.size {
-          @shapes[at].exceptions.get(box_at)
-            == shape.exceptions.get(if box_at < gone { box_at } else { box_at + 1 })
-        }
-    }
-}
-
-// Whether all is as it was, but for the box at this position, which may be a new last one.
-pub spec fn Plan.differs_only_in_box(self, earlier: Plan, at: Int) -> Bool {
-  @boxes.get(at) is some(box)
-    and @is_made_of(earlier.photo, stored_at(earlier.boxes, at, box), earlier.shapes)
-}
-
-// The same for a shape.
-pub spec fn Plan.differs_only_in_shape(self, earlier: Plan, at: Int) -> Bool {
-  @shapes.get(at) is some(shape)
-    and @is_made_of(earlier.photo, earlier.boxes, stored_at(earlier.shapes, at, shape))
-}
-
-// The same for a shape's pin.
-pub spec fn Plan.differs_only_in_pin(self, earlier: Plan, at: Int) -> Bool {
-  @differs_only_in_shape(earlier, at)
-    and earlier.shapes.get(at) is some(shape)
-    and @shapes[at] == Shape { ..shape, pin: @shapes[at].pin }
-}
-
-// The same for one shape's exception for one box.
-pub spec fn Plan.differs_only_in_exception(self, earlier: Plan, at: Int, box_at: Int) -> Bool {
-  @differs_only_in_shape(earlier, at)
-    and earlier.shapes.get(at) is some(shape)
-    and @shapes[at] == Shape { ..shape, exceptions: @shapes[at].exceptions }
-    and every other in 0..@boxes.size {
-      other == box_at or @shapes[at].exceptions.get(other) == shape.exceptions.get(other)
-    }
-}
-
-// Whether the boxes and the pins have followed the photograph to its size, and all else is as it
-// was.
-pub spec fn Plan.is_scaled_from(self, earlier: Plan) -> Bool {
-  @boxes.size == earlier.boxes.size
-    and @shapes.size == earlier.shapes.size
-    and (every at, box in earlier.boxes {
-      @boxes[at] == MarkedBox { ..box, area: @boxes[at].area }
-        and is_scaled_area(@boxes[at].area, box.area, earlier.photo, @photo)
-    })
-    and every at, shape in earlier.shapes {
-      is_scaled_shape(@shapes[at], shape, earlier.photo, @photo)
-    }
-}
-
-spec fn is_scaled_shape(
-  after: Shape,
-  before: Shape,
-  photo: Dimensions,
-  scaled: Dimensions,
-) -> Bool {
-  crop = before.pin else return after == before
-  after.pin is some(pin)
-    and after == Shape { ..before, pin }
-    and is_scaled_crop(pin, crop, before.ratio, photo, scaled)
-}
-
-// The same items in the same order, but with `item` at this position, which may be a new last one.
-pub spec fn stored_at<T: Exact>(items: [T], at: Int, item: T) -> [T] {
-  if 0 <= at < items.size { items.with_item_at(at, item) } else { items + [item] }
-}
 
 // Why some parts don't make a plan, or a plan can't be scaled. A Text is the name of a box or a
 // shape.
@@ -277,11 +158,6 @@ pub fn Plan.scaled_to(self, scaled: Dimensions) -> Plan {
   Plan.new(scaled, boxes, shapes)
 }
 
-// A pin needs room for the smallest crop of its shape.
-spec fn can_be_scaled(shape: Shape, scaled: Dimensions) -> Bool {
-  shape.pin is none or scaled.bounds().contains(shape.ratio.unit().bounds())
-}
-
 fn with_scaled_pin(shape: Shape, photo: Dimensions, scaled: Dimensions) -> Shape {
   claim succeeds == can_be_scaled(shape, scaled)
   claim if succeeds { is_scaled_shape(result, shape, photo, scaled) }
@@ -368,124 +244,4 @@ fn replaced<T: Copy>(items: [T], at: Size, take item: T) -> List<T> {
   var changed = copy items
   if at == items.size { changed.push(item) } else { changed[at] = item }
   changed
-}
-
-// Every crop that any plan has is inside the photograph and in proportion, and a suggested one
-// honors each box, pixel by pixel.
-pub proof fn no_crop_does_harm(plan: Plan, at: Size) {
-  require at < plan.shapes.size
-
-  claim if plan.outcomes[at].framing() is some(framing) {
-    framing.crop.x + framing.crop.width <= plan.photo.width
-      and framing.crop.y + framing.crop.height <= plan.photo.height
-      and framing.crop.width * plan.shapes[at].ratio.height
-        == framing.crop.height * plan.shapes[at].ratio.width
-  }
-
-  // A box is cut only if this shape trims it, and then it's one to keep and its middle is there.
-  claim if plan.outcomes[at] is :suggested(framing) {
-    every box_at, box in plan.boxes {
-      if plan.shapes[at].exceptions.get(box_at) == :trim {
-        box.mark == :keep
-          and framing.crop.has_pixel(
-            box.area.x + box.area.width / 2,
-            box.area.y + box.area.height / 2,
-          )
-      } else {
-        every x: Int, y: Int, other_x: Int, other_y: Int {
-          if box.area.has_pixel(x, y) and box.area.has_pixel(other_x, other_y) {
-            framing.crop.has_pixel(x, y) == framing.crop.has_pixel(other_x, other_y)
-          }
-        }
-      }
-    }
-  }
-
-  claim if plan.outcomes[at] is :suggested(framing) {
-    every box_at, box in plan.boxes {
-      mark = plan.shapes[at].exceptions.get(box_at) else box.mark
-      every x: Int, y: Int {
-        if box.area.has_pixel(x, y) and mark is :keep | :leave_out {
-          framing.crop.has_pixel(x, y) == (mark == :keep)
-        }
-      }
-    }
-  }
-}
-
-// Every pixel of every headline is in its crop, and in no box.
-pub proof fn no_headline_does_harm(plan: Plan, at: Size) {
-  require at < plan.shapes.size
-
-  claim if plan.outcomes[at].framing() is some(framing) and framing.headline is some(spot) {
-    every x: Int, y: Int {
-      if spot.has_pixel(x, y) {
-        framing.crop.has_pixel(x, y) and every box in plan.boxes { not box.area.has_pixel(x, y) }
-      }
-    }
-  }
-}
-
-// What becomes of a shape doesn't depend on the other shapes at all.
-pub proof fn no_shape_affects_another(plan: Plan, at: Size, other: Plan, other_at: Size) {
-  require at < plan.shapes.size, other_at < other.shapes.size
-  require other.photo == plan.photo, other.boxes == plan.boxes
-  require other.shapes[other_at] == plan.shapes[at]
-  claim other.outcomes[other_at] == plan.outcomes[at]
-}
-
-// If a pixel of the copy shows any part of one that a box had, the box has it.
-pub proof fn scaling_uncovers_nothing(
-  before: Plan,
-  after: Plan,
-  at: Size,
-  x: Int,
-  y: Int,
-  copy_x: Int,
-  copy_y: Int,
-) {
-  require after.is_scaled_from(before), at < before.boxes.size
-  require before.boxes[at].area.has_pixel(x, y)
-  require shows_part_of(copy_x, after.photo.width, x, before.photo.width)
-  require shows_part_of(copy_y, after.photo.height, y, before.photo.height)
-  claim after.boxes[at].area.has_pixel(copy_x, copy_y)
-}
-
-// A plan that was scaled can be scaled straight back.
-pub proof fn scaling_can_be_reversed(before: Plan, scaled: Dimensions) {
-  claim if before.scaled_to(scaled) returns after { not (after.scaled_to(before.photo) fails _) }
-}
-
-// Whether one of `count` columns or rows overlaps one of `other_count` that span the same picture.
-spec fn shows_part_of(at: Int, count: Int, other_at: Int, other_count: Int) -> Bool {
-  at * other_count < (other_at + 1) * count and other_at * count < (at + 1) * other_count
-}
-
-// The editor is never sent after a box that isn't there, or left with no crop once she has deleted
-// all the boxes that were named.
-pub proof fn deleting_what_is_named_gives_a_crop(before: Plan, after: Plan, at: Size) {
-  require at < before.shapes.size, at < after.shapes.size, after.photo == before.photo
-  require after.shapes[at] == Shape { ..before.shapes[at], exceptions: after.shapes[at].exceptions }
-
-  spec earlier = before.shapes[at].exceptions.marking(before.boxes)
-  spec left = after.shapes[at].exceptions.marking(after.boxes)
-  claim if before.outcomes[at] is :blocked(named) {
-    every box in named { earlier.has(box) }
-  }
-
-  claim if before.outcomes[at] is :blocked(named)
-      and every box in left { earlier.has(box) and not named.has(box) } {
-    after.outcomes[at] is :suggested(_)
-  }
-
-  // A crop that works but for the named boxes works outright once they're gone.
-  ratio = before.shapes[at].ratio
-  if before.outcomes[at] is :blocked(gone)
-      and every box in left { earlier.has(box) and not gone.has(box) } {
-    prove every crop: Rect {
-      if works_except(crop, before.photo, ratio, earlier, gone) {
-        works(crop, after.photo, ratio, left)
-      }
-    }
-  }
 }
