@@ -6,6 +6,7 @@ import ./geometry { Dimensions, Rect }
 import ./placing { Direction, Pace }
 import ./plan { Plan }
 import ./plan_file { PlanFile }
+import ./refusals { BadMark, Misfit }
 import ./search
 import ./shapes { Outcome, Shape }
 
@@ -297,11 +298,13 @@ pub fn App.change_mark(edit self) {
   }
 
   box = @selected_box() else return
-  changed = @plan.with_box(@box_at, MarkedBox {
-    ..box,
-    mark: next_own_mark(box.mark),
-  }) catch misfit {
-    @warning = misfit.message()
+  marked = MarkedBox { ..box, mark: next_own_mark(box.mark) }
+  changed = @plan.with_box(@box_at, marked) catch e {
+    @warning = match e {
+      BadMark(refusal) => refusal.message()
+      Misfit(refusal) => refusal.message()
+    }
+
     return
   }
 

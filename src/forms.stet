@@ -4,7 +4,8 @@ import ./boxes { MarkedBox }
 import ./exceptions { Exceptions }
 import ./geometry { Dimensions, Length, Offset, Ratio, Rect, max_length }
 import ./headline { Percent, Share }
-import ./plan { Misfit, Plan }
+import ./plan { Plan }
+import ./refusals { Misfit }
 import ./shapes { Shape }
 
 pub table Question | label: Str    | hint: Str {
@@ -131,19 +132,11 @@ pub fn blame(misfit: Misfit) -> BadAnswer {
   message = misfit.message()
   match misfit {
     :blank_name | :name_taken(_) => BadAnswer { question: :title, message }
-    :box_outside(_)
-      | :pin_outside(_)
-      | :another_picture(_, _)
-      | :too_small_for_pin(_, _) => BadAnswer { question: :size, message }
+    :box_outside(_) | :pin_outside(_) => BadAnswer { question: :size, message }
     :pin_out_of_proportion(_) => BadAnswer {
       question: :ratio,
       message: "Unpin this shape before you change its proportions.",
     }
-    :stray_exception(_)
-      | :unknown_box(_, _)
-      | :two_exceptions(_, _)
-      | :trimmed_but_not_kept(_, _)
-      | :trim_as_own_mark(_) => panic("no form changes a mark or an exception")
   }
 }
 

@@ -7,6 +7,7 @@ import ./boxes { MarkedBox, works }
 import ./exceptions { Exceptions }
 import ./geometry { Dimensions, Ratio, Rect }
 import ./headline { Share }
+import ./refusals { BadCopy, BadMark, Misfit }
 import ./scaling { is_same_picture, is_scaled_area, is_scaled_crop, scaled_area, scaled_crop }
 import ./shapes { Outcome, Shape }
 
@@ -24,45 +25,6 @@ pub type Plan {
   // The outcomes depend on nothing else, so the same parts always make the same plan.
   claim every at in 0..@shapes.size { @outcomes[at] == @shapes[at].outcome(@photo, @boxes) }
 
-// Why some parts don't make a plan, or a plan can't be scaled. A Text is the name of a box or a
-// shape.
-pub type Misfit =
-  | blank_name
-  | name_taken(Text)
-  | box_outside(Text)
-  | pin_outside(Text)
-  | pin_out_of_proportion(Text)
-  | stray_exception(Text)
-  | unknown_box(shape: Text, box: Text)
-  | two_exceptions(shape: Text, box: Text)
-  | trimmed_but_not_kept(shape: Text, box: Text)
-  | trim_as_own_mark(Text)
-  | another_picture(photo: Dimensions, scaled: Dimensions)
-  | too_small_for_pin(shape: Text, ratio: Ratio)
-
-pub fn Misfit.message(self) -> Text {
-  match self {
-    :blank_name => "A name can't be blank."
-    :name_taken(name) => "The name {name} is already taken."
-    :box_outside(name) => "The box {name} doesn't fit inside the photograph."
-    :pin_outside(name) => "The crop pinned for {name} doesn't fit inside the photograph."
-    :pin_out_of_proportion(name) => "The crop pinned for {name} has the wrong proportions."
-    :stray_exception(name) => "The shape {name} has an exception for a box that isn't there."
-    :unknown_box(shape, box) =>
-      "The shape {shape} has an exception for {box}, but no box has that name."
-    :two_exceptions(shape, box) => "The shape {shape} has more than one exception for {box}."
-    :trimmed_but_not_kept(shape, box) =>
-      "The shape {shape} trims {box}, so that box's own mark has to be keep."
-    :trim_as_own_mark(name) => "The box {name} is marked trim, which can only be an exception."
-    :another_picture(photo, scaled) => {
-      height = (scaled.width * photo.height).ceil_div(photo.width)
-      "That isn't the same picture as {photo}. For that width, try {scaled.width}x{height}."
-    }
-    :too_small_for_pin(shape, ratio) =>
-      "That's too small for the crop pinned for {shape}. An exact {ratio} needs {ratio.unit()}."
-  }
-}
-
 pub fn Plan.new(photo: Dimensions, take boxes: List<MarkedBox>, take shapes: List<Shape>) -> Plan {
   // No parts can crash the search. Its depth grows with the number of boxes, and isn't limited.
   claim never panics except ["deep recursion"]
@@ -73,7 +35,7 @@ pub fn Plan.new(photo: Dimensions, take boxes: List<MarkedBox>, take shapes: Lis
   check_names(shapes.map(shape => shape.name))
   for box in boxes {
     if not photo.bounds().contains(box.area) { fail Misfit.box_outside(box.name) }
-    if box.mark == :trim { fail Misfit.trim_as_own_mark(box.name) }
+    if box.mark == :trim { fail BadMark.trim_as_own_mark(box.name) }
   }
 
   for shape in shapes {
@@ -102,10 +64,10 @@ fn check_names(names: [Text]) {
 fn check_exceptions(shape: Shape, boxes: [MarkedBox]) {
   claim succeeds == are_allowed(shape.exceptions, boxes)
 
-  if shape.exceptions.end() > boxes.size { fail Misfit.stray_exception(shape.name) }
+  if shape.exceptions.end() > boxes.size { fail BadMark.stray_exception(shape.name) }
   for at, box in boxes {
     if shape.exceptions.get(at) == :trim and box.mark != :keep {
-      fail Misfit.trimmed_but_not_kept(shape.name, box.name)
+      fail BadMark.trimmed_but_not_kept(shape.name, box.name)
     }
   }
 }
@@ -132,8 +94,8 @@ pub fn Plan.starter(photo: Dimensions) -> Plan {
         headline: Share { width: 80, height: 12 },
       },
     ],
-  ) catch misfit {
-    panic("{misfit.message()}")
+  ) catch _ {
+    panic("these shapes fit any photograph")
   }
 }
 
@@ -151,7 +113,7 @@ pub fn Plan.scaled_to(self, scaled: Dimensions) -> Plan {
   claim if succeeds { result.photo == scaled and result.is_scaled_from(self) }
   claim if scaled == @photo { succeeds and result == self }
 
-  if not is_same_picture(@photo, scaled) { fail Misfit.another_picture(@photo, scaled) }
+  if not is_same_picture(@photo, scaled) { fail BadCopy.another_picture(@photo, scaled) }
 
   boxes = @boxes.map(box => MarkedBox { ..box, area: scaled_area(box.area, @photo, scaled) })
   shapes = @shapes.map(shape => with_scaled_pin(shape, @photo, scaled))
@@ -165,7 +127,7 @@ fn with_scaled_pin(shape: Shape, photo: Dimensions, scaled: Dimensions) -> Shape
 
   crop = shape.pin else return shape
   pin = scaled_crop(crop, shape.ratio, photo, scaled)
-    else fail Misfit.too_small_for_pin(shape.name, shape.ratio)
+    else fail BadCopy.too_small_for_pin(shape.name, shape.ratio)
   Shape { ..shape, pin }
 }
 

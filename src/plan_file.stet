@@ -2,8 +2,9 @@
 import io
 import json
 import ./json_errors
-import ./plan { Misfit, Plan }
-import ./plan_json { is_record_of }
+import ./plan { Plan }
+import ./plan_json { BadException, is_record_of }
+import ./refusals { BadMark, Misfit }
 
 pub type PlanFile {
   path: Path,
@@ -57,6 +58,8 @@ pub fn open(path: Path) -> (PlanFile, Plan?) {
     reason = match e {
       json.Error(problem) => json_errors.explain(problem, contents)
       Misfit(misfit) => misfit.message()
+      BadMark(mark) => mark.message()
+      BadException(exception) => exception.message()
     }
 
     fail Unreadable { reason: "{path.display()} isn't a valid plan: {reason}" }

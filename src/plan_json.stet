@@ -5,7 +5,7 @@ import ./boxes { Mark, MarkedBox }
 import ./exceptions { Exceptions }
 import ./geometry { Dimensions, Ratio, Rect }
 import ./headline { Share }
-import ./plan { Misfit, Plan }
+import ./plan { Plan }
 import ./shapes { Outcome, Shape }
 
 data SavedPlan { photo: Dimensions, boxes: List<MarkedBox>, shapes: List<SavedShape> }
@@ -25,6 +25,17 @@ data SavedShape {
 } where not pinned or crop is not none, "is pinned, but has no crop"
 
 data SavedException { box: Text, mark: Mark }
+
+// Only a file can have these mistakes, since only a file gives an exception's box by name.
+pub type BadException = unknown_box(shape: Text, box: Text) | two_exceptions(shape: Text, box: Text)
+
+pub fn BadException.message(self) -> Text {
+  match self {
+    :unknown_box(shape, box) =>
+      "The shape {shape} has an exception for {box}, but no box has that name."
+    :two_exceptions(shape, box) => "The shape {shape} has more than one exception for {box}."
+  }
+}
 
 // Whether these are just the shape's exceptions, each once, in any order.
 spec fn are_listed(exceptions: Exceptions, boxes: [MarkedBox], listed: [SavedException]) -> Bool {
@@ -215,8 +226,9 @@ fn read_exceptions(shape: Str, listed: [SavedException], boxes: [MarkedBox]) -> 
       every earlier in 0..seen { listed[earlier].box != listed[seen].box }
     }
 
-    at = boxes.find_where(box => box.name == each.box) else fail Misfit.unknown_box(shape, each.box)
-    if marks[at] is not none { fail Misfit.two_exceptions(shape, each.box) }
+    at = boxes.find_where(box => box.name == each.box)
+      else fail BadException.unknown_box(shape, each.box)
+    if marks[at] is not none { fail BadException.two_exceptions(shape, each.box) }
     marks[at] = each.mark
   }
 

@@ -1,5 +1,6 @@
 import random
 import ./model
+import ./refusals { Misfit }
 
 const small_file = """
   \{"photo":\{"width":60,"height":40},
@@ -25,13 +26,11 @@ test "a suggestion that was changed by hand isn't trusted" {
 }
 
 test "a file that breaks a rule is refused" {
-  expect decode(small_file.replace(`"x":50`, `"x":51`)) fails plan.Misfit.pin_outside("Thumb")
+  expect decode(small_file.replace(`"x":50`, `"x":51`)) fails Misfit.pin_outside("Thumb")
   expect decode(
     small_file.replace(`"height":5}`, `"height":4}`)
-  ) fails plan.Misfit.pin_out_of_proportion("Thumb")
-  expect decode(small_file.replace(`"height":30`, `"height":41`)) fails plan.Misfit.box_outside(
-    "Tower"
-  )
+  ) fails Misfit.pin_out_of_proportion("Thumb")
+  expect decode(small_file.replace(`"height":30`, `"height":41`)) fails Misfit.box_outside("Tower")
 
   (good, bad) = each(
     (`"width":60`, `"width":0`),
@@ -94,13 +93,13 @@ test "an empty list of exceptions is accepted, and left out of the next save" {
 }
 
 test "an exception has to name a box, and one that its shape hasn't named already" {
-  expect decode(file_with([tower_is_whole.replace("Tower", "tower")])) fails Misfit.unknown_box(
-    "Thumb",
-    "tower",
-  )
+  expect decode(file_with([
+    tower_is_whole.replace("Tower", "tower"),
+  ])) fails BadException.unknown_box("Thumb", "tower")
   again = each(tower_is_whole, tower_is_whole.replace("whole", "keep"))
-  expect decode(file_with([tower_is_whole, bins_are_kept, again])) fails Misfit.two_exceptions(
-    "Thumb",
-    "Tower",
-  )
+  expect decode(file_with([
+    tower_is_whole,
+    bins_are_kept,
+    again,
+  ])) fails BadException.two_exceptions("Thumb", "Tower")
 }

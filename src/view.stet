@@ -4,9 +4,10 @@ import extra/tui { Run, Style }
 import ./app { App }
 import ./boxes { MarkedBox }
 import ./drawing
-import ./forms { Form }
+import ./forms { BadAnswer, Form }
 import ./keys
 import ./plan { Plan }
+import ./refusals { BadCopy, BadMark, Misfit }
 import ./report { min_name_columns }
 import ./shapes { Outcome }
 
@@ -228,16 +229,21 @@ fn form_dialog(edit state: App, take form: Form) {
 
     state.show_form(form)
     if ui.is_pressed(:escape) { state.browse() }
-    if is_submitted {
-      state.submit(form) catch e {
-        bad = match e {
-          forms.BadAnswer(answer) => answer
-          plan.Misfit(misfit) => forms.blame(misfit)
-        }
-
-        state.show_form(Form { ..form, problem: bad.message })
-        ui.focus(bad.question.name)
-      }
-    }
+    if is_submitted { submit(edit state, form) }
   })
+}
+
+// If an answer can't be used, the form stays open and says why, with the cursor in that field.
+fn submit(edit state: App, form: Form) {
+  state.submit(form) catch e {
+    bad = match e {
+      BadAnswer(answer) => answer
+      Misfit(misfit) => forms.blame(misfit)
+      BadCopy(refusal) => BadAnswer { question: :size, message: refusal.message() }
+      BadMark(_) => panic("no form changes a mark or an exception")
+    }
+
+    state.show_form(Form { ..form, problem: bad.message })
+    ui.focus(bad.question.name)
+  }
 }
