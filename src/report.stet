@@ -1,12 +1,9 @@
 // Says in words what became of a shape, and what else the editor has to know.
-import printf
-import extra/tui { Run }
+import extra/tui
 import ./boxes { MarkedBox }
+import ./fitting { printable }
 import ./plan { Plan }
 import ./shapes { Framing, Outcome, Shape }
-
-pub const min_name_columns = 4
-const min_listed_name_columns = 10
 
 // The text will be wrapped into `columns` and `rows`.
 pub fn on_shape(current: Plan, at: Size, columns: Size, rows: Size) -> Text {
@@ -30,17 +27,17 @@ pub fn on_box(box: MarkedBox, is_exception: Bool) -> Text {
 pub fn on_own_mark(current: Plan, shape_at: Size, box_at: Size, columns: Size) -> Text {
   (box, shape) = (current.boxes[box_at], current.shapes[shape_at])
   exception = shape.exceptions.get(box_at) else panic("the shape has an exception for the box")
-  fitted_line(columns, room => {
-    "{shortened(box.name, room)}'s own mark is now {box.mark.title}. "
-      + "{shortened(shape.name, room)} still has it as {exception.title}*."
+  fitting.line(columns, room => {
+    "{printable(box.name, room)}'s own mark is now {box.mark.title}. "
+      + "{printable(shape.name, room)} still has it as {exception.title}*."
   })
 }
 
 pub fn on_quitting(file: Str, is_file_changed: Bool, columns: Size) -> Text {
-  fitted_line(columns, room => if is_file_changed {
-    "Someone else has changed {shortened(file, room)}. Save over it before you quit?"
+  fitting.line(columns, room => if is_file_changed {
+    "Someone else has changed {printable(file, room)}. Save over it before you quit?"
   } else {
-    "Save {shortened(file, room)} before you quit?"
+    "Save {printable(file, room)} before you quit?"
   })
 }
 
@@ -53,19 +50,7 @@ pub fn on_trouble(current: Plan, is_in_view: fn(Size) -> Bool, columns: Size) ->
 
   first = current.shapes[try unseen.first()]
   rest = if unseen.size == 1 { "" } else { " and {unseen.size - 1} more" }
-  fitted_line(columns, room => "trouble in {shortened(first.name, room)}{rest}")
-}
-
-// Makes a line with as much room for each name in it as lets the other words fit.
-fn fitted_line(columns: Size, line_with: fn(Size) -> Text) -> Text {
-  var room = columns
-  while room > min_name_columns and tui.display_width(line_with(room)) > columns { room -= 1 }
-  line_with(room)
-}
-
-// A name from outside may have a line break or a tab, which would push the other words away.
-fn shortened(name: Str, columns: Size) -> Text {
-  tui.truncate(printf.replace_control_chars(name), columns)
+  fitting.line(columns, room => "trouble in {printable(first.name, room)}{rest}")
 }
 
 // What follows a mark that's an exception, and the name of a shape that has any.
@@ -133,16 +118,18 @@ fn on_blockers(
     if shape.exceptions.get(at) is not none { starred.add(box.name) }
   }
 
-  has_star = named.any(box => starred.has(box.name))
-  var name_columns = named.map(box => tui.display_width(box.name)).max() else 0
-  loop {
-    list = named.map(box => {
-      "{tui.truncate(box.name, name_columns)} ({box.mark.title}{star(starred.has(box.name))})"
-    })
-
-    text = "No {shape.ratio} crop works. In the way: {list.join(", ")}."
-    if not has_star or name_columns <= min_listed_name_columns { return text }
-    if tui.wrap([Run { text }], columns).size <= rows { return text }
-    name_columns = max(name_columns / 2, min_listed_name_columns)
+  longest = named.map(box => tui.display_width(box.name)).max() else 0
+  if not named.any(box => starred.has(box.name)) {
+    return list_blockers(shape, named, starred, longest)
   }
+
+  fitting.paragraph(columns, rows, longest, room => list_blockers(shape, named, starred, room))
+}
+
+fn list_blockers(shape: Shape, named: [MarkedBox], starred: Set<Text>, room: Size) -> Text {
+  list = named.map(box => {
+    "{tui.truncate(box.name, room)} ({box.mark.title}{star(starred.has(box.name))})"
+  })
+
+  "No {shape.ratio} crop works. In the way: {list.join(", ")}."
 }

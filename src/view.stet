@@ -4,11 +4,12 @@ import extra/tui { Run, Style }
 import ./app { App }
 import ./boxes { MarkedBox }
 import ./drawing
+import ./fitting
 import ./forms { BadAnswer, Form }
 import ./keys
 import ./plan { Plan }
 import ./refusals { BadCopy, BadMark, Misfit }
-import ./report { min_name_columns }
+import ./report
 import ./shapes { Outcome }
 
 const min_tile_columns = 26
@@ -86,16 +87,11 @@ fn status_line(state: App, selected: MarkedBox?, columns: Size) {
   ui.row(gap: gap, () => {
     if selected is some(box) {
       facts = report.on_box(box, state.shown().has_exception(state.shape_at, state.box_at))
-      ui.label(fitted(box.name, " {facts}", columns - gap - tui.display_width(saving)))
+      ui.label(fitting.row(box.name, " {facts}", columns - gap - tui.display_width(saving)))
     }
 
     ui.label(saving, style: ui.theme().muted, align: :right, width: :fill)
   })
-}
-
-// A name and the facts that follow it. If they don't both fit, it's the name that's cut short.
-fn fitted(name: Str, facts: Str, columns: Int) -> Text {
-  tui.truncate(name, max(columns - tui.display_width(facts), min_name_columns)) + facts
 }
 
 fn hint_line(hints: [keys.Hint]) {
@@ -188,8 +184,8 @@ fn shape_tile(current: Plan, at: Size, style: Style, preview_rows: Size) {
   ui.with_size(height: :fixed(1), (columns, _) => {
     // The tag outlasts even the proportions.
     star = report.star(not shape.exceptions.is_empty())
-    title = fitted(shape.name, "{star} {shape.ratio}", columns - tag.size)
-    ui.label(fitted(title, tag, columns), style: Style { ..style, color }, align: :center)
+    title = fitting.row(shape.name, "{star} {shape.ratio}", columns - tag.size)
+    ui.label(fitting.row(title, tag, columns), style: Style { ..style, color }, align: :center)
   })
 
   if outcome.framing() is some(framing) {
