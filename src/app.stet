@@ -22,15 +22,19 @@ pub data Placing { draft: Plan, is_resizing: Bool = false }
 // Which of the two selections the keys act on.
 pub type Focus = shapes | boxes
 
+// What the status line says until the next key.
+pub type Notice = warning(Text) | hidden_mark(HiddenMark)
+
+// `m` has changed this box's own mark, and the shown shape's exception hides that. It isn't put
+// into words until it's drawn, since the terminal may be resized in the meantime.
+pub data HiddenMark { box: MarkedBox, shape: Text, exception: Mark }
+
 // `shape_at` and `box_at` are the positions of the selected items, or 0 in an empty list.
 pub type App {
   pub readonly file: PlanFile,
   pub readonly plan: Plan,
   pub readonly mode: Mode,
-  // This is shown until the next key.
-  pub warning: Text = "",
-  // So is the selected box's own mark, if it has just changed under the selected shape's exception.
-  pub is_own_mark_shown: Bool = false,
+  pub notice: Notice? = none,
   pub readonly focus: Focus = :shapes,
   pub readonly shape_at: Size = 0,
   pub readonly box_at: Size = 0,
@@ -69,6 +73,8 @@ spec fn is_pushed(item: Plan, before: [Frozen<Plan>], after: [Frozen<Plan>]) -> 
   after.size == before.size + 1 and before.is_prefix_of(after) and after[before.size] == item
 }
 
+spec fn App.has_warning(self) -> Bool { @notice is some(:warning(words)) and not words.is_empty() }
+
 pub fn App.new(take file: PlanFile, take saved: Plan?) -> App {
   claim if old saved is some(current) { result.plan == current }
 
@@ -89,14 +95,14 @@ pub fn App.has_unsaved_work(self) -> Bool {
 
 pub fn App.save(edit self) {
   // A save that fails costs no work, and doesn't pass in silence.
-  claim @plan == old @plan and (@is_saved() or not @warning.is_empty())
+  claim @plan == old @plan and (@is_saved() or @has_warning())
 
   @file.save(@plan) catch failure {
-    @warning = match failure {
+    @notice = :warning(match failure {
       :changed_elsewhere =>
         "Not saved: someone else has changed the file. Save again to replace it."
       :failed(reason) => "Not saved: {reason}"
-    }
+    })
   }
 }
 
@@ -291,7 +297,7 @@ pub fn App.change_mark(edit self) {
   // It's refused, with a warning, just if a shape trims the box.
   claim if old @focus == :boxes {
     if any shape in old @plan.shapes { shape.exceptions.get(old @box_at) == :trim } {
-      @plan == old @plan and not @warning.is_empty()
+      @plan == old @plan and @has_warning()
     } else {
       @plan != old @plan
     }
@@ -300,16 +306,19 @@ pub fn App.change_mark(edit self) {
   box = @selected_box() else return
   marked = MarkedBox { ..box, mark: next_own_mark(box.mark) }
   changed = @plan.with_box(@box_at, marked) catch e {
-    @warning = match e {
+    @notice = :warning(match e {
       BadMark(refusal) => refusal.message()
       Misfit(refusal) => refusal.message()
-    }
+    })
 
     return
   }
 
   @accept(changed)
-  @is_own_mark_shown = @plan.has_exception(@shape_at, @box_at)
+  if @plan.shapes.get(@shape_at) is some(shape)
+      and shape.exceptions.get(@box_at) is some(exception) {
+    @notice = :hidden_mark(HiddenMark { box: marked, shape: shape.name, exception })
+  }
 }
 
 // Steps the selected shape's exception for the selected box.

@@ -66,8 +66,7 @@ pub fn press(edit state: App, key: Key, mods: Mods) -> Bool {
   }
 
   if mods != :plain { return false }
-  state.warning.clear()
-  state.is_own_mark_shown = false
+  state.notice = none
   match state.mode {
     :browsing => press_while_browsing(edit state, key)
     :placing(_) => press_while_placing(edit state, key)

@@ -1,5 +1,6 @@
 // Says in words what became of a shape, and what else the editor has to know.
 import extra/tui
+import ./app { HiddenMark, Notice }
 import ./boxes { MarkedBox }
 import ./fitting { printable }
 import ./plan { Plan }
@@ -23,14 +24,14 @@ pub fn on_box(box: MarkedBox, is_exception: Bool) -> Text {
   "({box.mark.title}{star(is_exception)}) is {box.area}."
 }
 
-// Says that a box's own mark has changed, though this shape has an exception for it.
-pub fn on_own_mark(current: Plan, shape_at: Size, box_at: Size, columns: Size) -> Text {
-  (box, shape) = (current.boxes[box_at], current.shapes[shape_at])
-  exception = shape.exceptions.get(box_at) else panic("the shape has an exception for the box")
-  fitting.line(columns, room => {
-    "{printable(box.name, room)}'s own mark is now {box.mark.title}. "
-      + "{printable(shape.name, room)} still has it as {exception.title}*."
-  })
+pub fn on_notice(notice: Notice, columns: Size) -> Text {
+  match notice {
+    :warning(words) => words
+    :hidden_mark(HiddenMark { box, shape, exception }) => fitting.line(columns, room => {
+      "{printable(box.name, room)}'s own mark is now {box.mark.title}. "
+        + "{printable(shape, room)} still has it as {exception.title}*."
+    })
+  }
 }
 
 pub fn on_quitting(file: Str, is_file_changed: Bool, columns: Size) -> Text {

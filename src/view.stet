@@ -70,11 +70,8 @@ fn status_line(state: App, selected: MarkedBox?, columns: Size) {
     return ui.text(report.on_quitting(state.file.name(), is_file_changed, columns), style: alert)
   }
 
-  if not state.warning.is_empty() { return ui.text(state.warning, style: alert) }
-
-  if state.is_own_mark_shown {
-    words = report.on_own_mark(state.plan, state.shape_at, state.box_at, columns)
-    return ui.text(words, style: alert)
+  if state.notice is some(notice) {
+    return ui.text(report.on_notice(notice, columns), style: alert)
   }
 
   is_saved = state.file.holds(state.shown())

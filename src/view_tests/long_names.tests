@@ -159,7 +159,8 @@ test "whatever the marks and the names, m shows the box's new mark on one line" 
   match exception {
     none => expect status.contains(" ({own.title}) is ")
     some(:trim) => {
-      expect editor.state.warning.starts_with("The shape {phone} trims {box.name}, so ")
+      expect editor.state.notice is some(:warning(words))
+        and words.starts_with("The shape {phone} trims {box.name}, so ")
       expect editor.screen.contains("\nThe shape") and not editor.screen.contains("mark is now")
     }
     some(shown) => {
