@@ -182,7 +182,7 @@ pub fn Plan.has_exception(self, shape_at: Size, box_at: Size) -> Bool {
   @shapes.get(shape_at) is some(shape) and shape.exceptions.get(box_at) is not none
 }
 
-// Whether the shape has no crop, or one that breaks a box as it's marked for that shape.
+// A shape is in trouble if it has no crop, or one that breaks a box as it's marked for that shape.
 pub fn Plan.has_trouble(self, at: Size) -> Bool {
   require at < @shapes.size
   claim result

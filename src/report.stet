@@ -59,8 +59,8 @@ pub fn star(is_exception: Bool) -> Str {
   if is_exception { "*" } else { "" }
 }
 
-// A word or two, if the box is why an outcome isn't as it should be.
-pub fn trouble_with(box: MarkedBox, outcome: Outcome) -> Str? {
+// The word or two that a box gets if it's in the way, or if a pin breaks its rule.
+pub fn warning_for(box: MarkedBox, outcome: Outcome) -> Str? {
   // Every box that's in the way or that a pin breaks is marked, and no other.
   claim (result is not none) == match outcome {
     :blocked(named) => named.has(box)
@@ -98,7 +98,7 @@ pub fn trouble_with(box: MarkedBox, outcome: Outcome) -> Str? {
 
 // Names the boxes that a pinned crop doesn't honor.
 fn warnings(boxes: [MarkedBox], outcome: Outcome) -> Text {
-  boxes.filter_map(box => " {box.name} is {try trouble_with(box, outcome)}.").join("")
+  boxes.filter_map(box => " {box.name} is {try warning_for(box, outcome)}.").join("")
 }
 
 fn on_headline(shape: Shape, framing: Framing) -> Text {

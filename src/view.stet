@@ -128,8 +128,8 @@ fn box_row(box: MarkedBox, outcome: Outcome?, is_exception: Bool, is_selected: B
       style: if is_selected { ui.theme().selection } else { Style {} },
       width: :fill,
     )
-    if outcome is some(known) and report.trouble_with(box, known) is some(trouble) {
-      ui.label("{trouble}{star}", style: Style { ..ui.theme().error, bold: true })
+    if outcome is some(known) and report.warning_for(box, known) is some(warning) {
+      ui.label("{warning}{star}", style: Style { ..ui.theme().error, bold: true })
     } else {
       ui.label("{box.mark.title}{star}", style: ui.theme().muted)
     }
@@ -175,9 +175,9 @@ fn Page.title(self, name: Str) -> Text {
 fn shape_tile(current: Plan, at: Size, style: Style, preview_rows: Size) {
   (shape, outcome) = (current.shapes[at], current.outcomes[at])
   boxes = current.boxes_for(at)
-  has_trouble = boxes.any(box => report.trouble_with(box, outcome) is not none)
-  tag = if shape.pin is none { "" } else if has_trouble { " pinned!" } else { " pinned" }
-  color = if has_trouble { ui.theme().error.color } else { style.color }
+  has_box_warning = boxes.any(box => report.warning_for(box, outcome) is not none)
+  tag = if shape.pin is none { "" } else if has_box_warning { " pinned!" } else { " pinned" }
+  color = if has_box_warning { ui.theme().error.color } else { style.color }
   ui.with_size(height: :fixed(1), (columns, _) => {
     // The tag outlasts even the proportions.
     star = report.star(not shape.exceptions.is_empty())

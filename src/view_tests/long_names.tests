@@ -97,15 +97,15 @@ test "no name pushes a number, a mark, a star or a warning off a screen of 80 co
   var editor = Editor.new(App.new(file, current), (80 + rng.below(2) * rng.below(40), 24))
   editor.press(down)
   (shown, star) = (exception else mark, if exception is none { "" } else { "*" })
-  trouble = report.trouble_with(MarkedBox { ..box, mark: shown }, current.outcomes[0])
+  warning = report.warning_for(MarkedBox { ..box, mark: shown }, current.outcomes[0])
   lines = editor.screen.lines()
-  expect lines[1].ends_with(" {trouble else shown.title}{star}│")
+  expect lines[1].ends_with(" {warning else shown.title}{star}│")
   expect lines.any(line => line.starts_with("Pinned crop {pin}. No headline."))
   expect lines[21].contains(" ({shown.title}{star}) is {area}.")
     and lines[21].contains("Not yet saved")
 
   // A tile is too narrow for some proportions, but only ones far longer than a real shape's.
-  tag = if trouble is none { " pinned" } else { " pinned!" }
+  tag = if warning is none { " pinned" } else { " pinned!" }
   ending = if pin.width < 100_000 and pin.height < 100_000 { "{star} {ratio}{tag}" } else { tag }
 
   // Each title ends where the next one's number starts, or at the border.
