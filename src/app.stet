@@ -82,20 +82,15 @@ pub fn App.new(take file: PlanFile, take saved: Plan?) -> App {
   App { file, plan: Plan.starter(usual_photo), mode: :answering(forms.first_photo_form()) }
 }
 
-pub fn App.is_saved(self) -> Bool { @file.holds(@plan) }
+// Whether the file held the plan that's on the screen, placement and all, when it was last seen.
+pub fn App.is_saved(self) -> Bool { @file.holds(@shown()) }
 
 // Reads the file again, and returns whether someone else has changed it.
 pub fn App.look_at_file(edit self) -> Bool { @file.look_again() }
 
-// Whether quitting would lose something that the editor has entered, if the file is as it was seen.
-pub fn App.has_unsaved_work(self) -> Bool {
-  if @mode is :answering(form) and form.subject == :first_photo { return false }
-  not @file.holds(@shown())
-}
-
 pub fn App.save(edit self) {
   // A save that fails costs no work, and doesn't pass in silence.
-  claim @plan == old @plan and (@is_saved() or @has_warning())
+  claim @plan == old @plan and (@file.holds(@plan) or @has_warning())
 
   @file.save(@plan) catch failure {
     @notice = :warning(match failure {

@@ -5,6 +5,7 @@ import ./app { App }
 import ./forms { Form }
 import ./placing
 import ./plan_file { PlanFile }
+import ./quitting
 
 // Returns whether the key meant anything.
 pub fn press(edit state: App, key: Key, mods: Mods) -> Bool {
@@ -55,52 +56,21 @@ pub fn press(edit state: App, key: Key, mods: Mods) -> Bool {
       and saved == before.shown()
   }
 
-  // A key ends the program only if the work is saved, or the editor has just declined to save it.
-  claim if ui.quit called {
-    state.file.holds(before.shown()) or (before.mode, key) is (:quitting(_), :char('n'))
-  }
-
-  // An earlier save isn't enough, since the file may have changed. This key has to see to it.
-  claim before ui.quit() {
-    before.file.was_seen_to_hold(before.shown()) or (before.mode, key) is (:quitting(_), :char('n'))
-  }
+  // Unless the editor has just declined to save, a key quits only after it has itself seen the plan
+  // in the file, and it leaves that plan saved. An earlier save isn't enough, since the file may
+  // have changed. The rule takes two lines because a `before` has to stand alone.
+  spec has_declined = (before.mode, key) is (:quitting(_), :char('n'))
+  claim before ui.quit() { has_declined or before.file.was_seen_to_hold(before.shown()) }
+  claim if ui.quit called { has_declined or state.file.holds(before.shown()) }
 
   if mods != :plain { return false }
   state.notice = none
   match state.mode {
     :browsing => press_while_browsing(edit state, key)
     :placing(_) => press_while_placing(edit state, key)
-    :quitting(_) => press_while_quitting(edit state, key)
+    :quitting(_) => quitting.answer(edit state, key)
     :answering(_) => false
   }
-}
-
-// Ctrl-C works everywhere. It asks about unsaved work, and a second one quits without an answer.
-pub fn interrupt(edit state: App) -> Bool {
-  // The question is about the plan that was on the screen.
-  claim state.plan == if result { old state.shown() } else { old state.plan }
-
-  // It's skipped only if the file has the plan now, if there's no size yet, or if it's already up.
-  claim result
-    or (state.file.holds(state.shown()) and (old state.file).was_seen_to_hold(state.shown()))
-    or match old state.mode {
-      :answering(form) => form.subject == :first_photo
-      :quitting(_) => true
-      :browsing | :placing(_) => false
-    }
-
-  state.mode is not :quitting(_) and ask_if_unsaved(edit state)
-}
-
-// Looks at the file, and asks about any work that quitting would lose. Returns whether it asked.
-fn ask_if_unsaved(edit state: App) -> Bool {
-  is_file_changed = state.look_at_file()
-  if not state.has_unsaved_work() { return false }
-
-  // A placement counts as unsaved work, so it has to be there for the answer to save.
-  if state.mode is :placing(_) { state.finish_placing() }
-  state.ask_to_quit(is_file_changed)
-  true
 }
 
 fn press_while_browsing(edit state: App, key: Key) -> Bool {
@@ -126,7 +96,7 @@ fn press_while_browsing(edit state: App, key: Key) -> Bool {
     :char('u') => state.undo()
     :char('r') => state.redo()
     :char('s') => state.save()
-    :char('q') => if not ask_if_unsaved(edit state) { ui.quit() }
+    :char('q') => quitting.quit_or_ask(edit state)
     else => return false
   }
 
@@ -142,20 +112,6 @@ fn press_while_placing(edit state: App, key: Key) -> Bool {
     :char(' ') => state.toggle_resizing()
     :char('f') => state.pace = placing.next_pace(state.pace)
     :enter => state.finish_placing()
-    :escape => state.browse()
-    else => return false
-  }
-
-  true
-}
-
-fn press_while_quitting(edit state: App, key: Key) -> Bool {
-  match key {
-    :char('y') => {
-      state.save()
-      if state.is_saved() { ui.quit() } else { state.browse() }
-    }
-    :char('n') => ui.quit()
     :escape => state.browse()
     else => return false
   }

@@ -12,6 +12,7 @@ import ./app { App }
 import ./keyboard { AltFilter }
 import ./keys
 import ./plan_file
+import ./quitting
 import ./view
 
 // Only a key can ask for these. All of App's other methods leave every pin and exception as it is,
@@ -21,7 +22,7 @@ claim never uses App.toggle_pin except [keys.press]
 claim never uses App.delete except [keys.press]
 claim never uses App.undo except [keys.press]
 claim never uses App.redo except [keys.press]
-claim never uses App.finish_placing except [keys.press, keys.interrupt]
+claim never uses App.finish_placing except [keys.press, quitting.interrupt]
 
 // Nor can anything but a key write to the file, or quit.
 claim never uses files except [plan_file.open, plan_file.PlanFile.look_again, keys.press]

@@ -8,6 +8,7 @@ import ./fitting
 import ./forms { BadAnswer, Form }
 import ./keys
 import ./plan { Plan }
+import ./quitting
 import ./refusals { BadCopy, BadMark, Misfit }
 import ./report
 import ./shapes { Outcome }
@@ -54,7 +55,11 @@ pub fn show(edit state: App) {
     status_line(state, selected, columns)
   })
 
-  ui.intercept_keys(event => event is :key(:char('c'), :ctrl) and keys.interrupt(edit state))
+  // A Ctrl-C that isn't taken here goes on to term_ui, which ends the run.
+  ui.intercept_keys(
+    event => event is :key(:char('c'), :ctrl) and quitting.interrupt(edit state) == :asked
+  )
+
   for line in keys.hints(state) { hint_line(line) }
   if state.mode is :answering(form) {
     form_dialog(edit state, form)
@@ -74,9 +79,8 @@ fn status_line(state: App, selected: MarkedBox?, columns: Size) {
     return ui.text(report.on_notice(notice, columns), style: alert)
   }
 
-  is_saved = state.file.holds(state.shown())
   saving = tui.truncate(
-    "{if is_saved { "Saved in" } else { "Not yet saved in" }} {state.file.name()}",
+    "{if state.is_saved() { "Saved in" } else { "Not yet saved in" }} {state.file.name()}",
     max_saving_columns,
   )
 
