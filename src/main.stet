@@ -9,7 +9,7 @@ import system
 import terminal
 import extra/term_ui as ui
 import ./app { App }
-import ./keyboard { AltFilter }
+import ./alt_filter { AltFilter }
 import ./keys
 import ./plan_file
 import ./quitting

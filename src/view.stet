@@ -6,6 +6,7 @@ import ./boxes { MarkedBox }
 import ./drawing
 import ./fitting
 import ./forms { BadAnswer, Form }
+import ./hints
 import ./keys
 import ./plan { Plan }
 import ./quitting
@@ -60,7 +61,7 @@ pub fn show(edit state: App) {
     event => event is :key(:char('c'), :ctrl) and quitting.interrupt(edit state) == :asked
   )
 
-  for line in keys.hints(state) { hint_line(line) }
+  for line in hints.for_screen(state) { hint_line(line) }
   if state.mode is :answering(form) {
     form_dialog(edit state, form)
     trouble_behind_form(state.plan)
@@ -95,9 +96,9 @@ fn status_line(state: App, selected: MarkedBox?, columns: Size) {
   })
 }
 
-fn hint_line(hints: [keys.Hint]) {
+fn hint_line(shown: [hints.Hint]) {
   var runs = List<Run>()
-  for hint in hints {
+  for hint in shown {
     runs.push(Run { text: hint.key, style: Style { bold: true } })
     runs.push(Run { text: " {hint.action}  ", style: ui.theme().muted })
   }
@@ -222,7 +223,7 @@ fn form_dialog(edit state: App, take form: Form) {
     }
 
     ui.text(form.problem, style: ui.theme().error)
-    hint_line(keys.form_hints(form))
+    hint_line(hints.for_form(form))
 
     state.show_form(form)
     if ui.is_pressed(:escape) { state.browse() }
