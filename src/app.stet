@@ -64,7 +64,7 @@ pub type App {
   // Only these can take a box away.
   claim every pub method except [delete, undo, redo] { @plan.boxes.size >= old @plan.boxes.size }
 
-  // Each change can be undone. A form's two exceptions are in `submit`.
+  // Each change can be undone. `submit` has a claim of its own, since two forms aren't steps.
   claim every pub method except [submit, undo] {
     (@plan == old @plan and @past == old @past) or is_pushed(old @plan, old @past, @past)
   }
@@ -142,7 +142,7 @@ fn App.accept(edit self, take changed: Plan) {
     @undone.clear()
   }
 
-  @browse()
+  @keep_selection_in_range()
 }
 
 pub fn App.undo(edit self) {
@@ -155,7 +155,7 @@ pub fn App.undo(edit self) {
 
   earlier = @past.pop() else return
   @undone.push(Frozen.of(replace(edit @plan, earlier.into_owned())))
-  @browse()
+  @keep_selection_in_range()
 }
 
 pub fn App.redo(edit self) {
@@ -164,12 +164,19 @@ pub fn App.redo(edit self) {
 
   later = @undone.pop() else return
   @past.push(Frozen.of(replace(edit @plan, later.into_owned())))
-  @browse()
+  @keep_selection_in_range()
 }
 
-// Leaves a form or a placement without changing the plan.
+// Leaves a form, a placement or the question on quitting, without changing the plan.
 pub fn App.browse(edit self) {
   @mode = :browsing
+  @keep_selection_in_range()
+}
+
+// The selected item may have gone with a deletion or an undo, or with a new box that was canceled.
+fn App.keep_selection_in_range(edit self) {
+  proved require @mode is :browsing
+
   @shape_at = stepped(@shape_at, 0, @plan.shapes.size)
   @box_at = stepped(@box_at, 0, @plan.boxes.size)
   if @plan.boxes.is_empty() { @focus = :shapes }

@@ -53,6 +53,10 @@ pub fn quiet_spot(crop: Rect, share: Share, boxes: [MarkedBox]) -> Rect? {
   }
 }
 
+// The steps are this and each smaller power of two, so they can add up to any number below 2^30.
+// That's more than `geometry.max_length`, so no gap has further to grow.
+const first_widening = 1 << 29
+
 // Returns the largest gap, anywhere in the crop, that has this one's size plus the same number of
 // pixels in each of the chosen directions. It's a binary search for that number.
 fn widen(gap: Rect, crop: Rect, boxes: [MarkedBox], across: Bool, down: Bool) -> Rect {
@@ -60,7 +64,7 @@ fn widen(gap: Rect, crop: Rect, boxes: [MarkedBox], across: Bool, down: Bool) ->
   claim crop.contains(result) and is_clear(result, boxes)
   claim result.width >= gap.width and result.height >= gap.height
 
-  var widest = gap, step = 1 << 29
+  var widest = gap, step = first_widening
   while step > 0 {
     width = widest.width + if across { step } else { 0 }
     height = widest.height + if down { step } else { 0 }

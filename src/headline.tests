@@ -43,3 +43,7 @@ test "no quiet spot has a wider margin than the one that's chosen" (seed: u64) {
     == spots.map(spot => margin(spot, crop, all)).max()
   if chosen is some(spot) { expect spots.has(spot) }
 }
+
+test "a gap can be widened across the largest photograph" {
+  expect 2 * first_widening > geometry.max_length
+}

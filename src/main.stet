@@ -8,8 +8,8 @@ import screen_io { ScreenIo }
 import system
 import terminal
 import extra/term_ui as ui
-import ./app { App }
 import ./alt_filter { AltFilter }
+import ./app { App }
 import ./keys
 import ./plan_file
 import ./quitting

@@ -5,6 +5,10 @@ import ./geometry { Dimensions, Length, Offset, Ratio, Rect }
 pub fn is_same_picture(photo: Dimensions, scaled: Dimensions) -> Bool {
   claim result == (is_made_from(scaled, photo) or is_made_from(photo, scaled))
 
+  // The copy's height is the one that its width implies, rounded down or up, just if it's less than
+  // a pixel from `scaled.width * photo.height / photo.width`. Multiplied out, that says that the
+  // difference below is less than the photograph's width. The other three ways to match compare the
+  // same difference with the other three sides, so one of the four holds just if the longest does.
   longest_side = max(max(photo.width, photo.height), max(scaled.width, scaled.height))
   (scaled.height * photo.width - scaled.width * photo.height).abs() < longest_side
 }
