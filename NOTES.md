@@ -16,7 +16,7 @@ None.
 
 ## Other rules
 ### The plan
-- A new plan has three shapes: a 3:1 banner, a 1:1 tile and a 9:16 phone header, each with a headline. If the first question is dismissed, the photograph is 6000×4000.
+- Each of a new plan's three shapes has a headline. If the first question is dismissed, the photograph is 6000×4000.
 - A side of the photograph is from 1 to 1,000,000,000 pixels.
 - Proportions are two whole numbers, and only their ratio counts. A 1200x630 shape may get a crop that's smaller than 1200 by 630.
 - A box that isn't given a name is called Box 1, Box 2 and so on.
@@ -38,6 +38,9 @@ None.
 - If a copy is too small for a pinned shape, the refusal names that shape.
 
 ### The screen
+- A deletion selects the item that takes its place, or the one before if it was last. Once no boxes are left, the shown shape is selected.
+- A list that's too long for the screen scrolls to keep the selected item in its middle.
+- The step that `f` sets lasts from one placement to the next, but each placement begins by moving, not resizing.
 - A name that's too long for its row is cut short with an ellipsis, so that a box's numbers, a shape's "pinned" tag and an exception's star stay in view.
 - In the question on quitting, after "trouble in" and in what `m` says under an exception, a name is cut short only as far as the terminal's width needs, and to no less than 4 columns. Of two names, the longer is cut first. A control character in one is shown as �.
 - If the sentence on the boxes in the way is too long, it's cut short, but each of them is marked in the list of boxes and named in the file. If any has an exception, their names are cut first, to as little as 10 columns.
