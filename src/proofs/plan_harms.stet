@@ -119,4 +119,11 @@ spec fn shows_part_of(at: Int, count: Int, other_at: Int, other_count: Int) -> B
 // A plan that was scaled can be scaled straight back.
 pub proof fn scaling_can_be_reversed(before: Plan, scaled: Dimensions) {
   claim if before.scaled_to(scaled) returns after { not (after.scaled_to(before.photo) fails _) }
+
+  // The two sizes are the same picture either way, and each pin had room in the size it came from.
+  prove is_same_picture(before.photo, scaled) == is_same_picture(scaled, before.photo)
+  prove every shape in before.shapes { can_be_scaled(shape, before.photo) }
+  prove if before.scaled_to(scaled) returns after {
+    every shape in after.shapes { can_be_scaled(shape, before.photo) }
+  }
 }
