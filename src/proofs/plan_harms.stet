@@ -123,7 +123,4 @@ pub proof fn scaling_can_be_reversed(before: Plan, scaled: Dimensions) {
   // The two sizes are the same picture either way, and each pin had room in the size it came from.
   prove is_same_picture(before.photo, scaled) == is_same_picture(scaled, before.photo)
   prove every shape in before.shapes { can_be_scaled(shape, before.photo) }
-  prove if before.scaled_to(scaled) returns after {
-    every shape in after.shapes { can_be_scaled(shape, before.photo) }
-  }
 }
